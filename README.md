@@ -1,0 +1,3 @@
+# trfcheck
+
+Checks a fixed-column chess tournament report, and recomputes its standings.
