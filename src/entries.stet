@@ -1,0 +1,74 @@
+// What a player's line says about one round.
+
+// A player's start number. The report gives it four columns, and uses 0000 for nobody.
+pub type Number = Int where 1 <= it <= 9999
+
+// Every score is a whole number of half points, so none is ever rounded.
+pub type HalfPoints = Int
+
+pub table Color | symbol: Char {
+  white         | 'w'
+  black         | 'b'
+  neither       | '-'
+}
+
+// A round is `undecided` if its result is blank.
+pub type Kind = game | forfeit | bye | undecided
+
+type RoundScore = HalfPoints where 0 <= it <= 2
+
+pub table Outcome | symbol: Char | kind: Kind | half_points: RoundScore {
+  win             | '1'          | :game      | 2
+  draw            | '='          | :game      | 1
+  loss            | '0'          | :game      | 0
+  unrated_win     | 'W'          | :game      | 2
+  unrated_draw    | 'D'          | :game      | 1
+  unrated_loss    | 'L'          | :game      | 0
+  forfeit_win     | '+'          | :forfeit   | 2
+  forfeit_loss    | '-'          | :forfeit   | 0
+  full_bye        | 'F'          | :bye       | 2
+  pairing_bye     | 'U'          | :bye       | 2
+  half_bye        | 'H'          | :bye       | 1
+  zero_bye        | 'Z'          | :bye       | 0
+  blank           | ' '          | :undecided | 0
+}
+
+pub data Entry { opponent: Number?, color: Color, outcome: Outcome }
+
+// What a line says about a round that it leaves blank, or doesn't reach.
+pub const blank_entry = Entry { opponent: none, color: :neither, outcome: :blank }
+
+pub fn Entry.is_played(self) -> Bool {
+  // Byes and forfeits aren't played games.
+  claim result == (@outcome is :win | :draw | :loss | :unrated_win | :unrated_draw | :unrated_loss)
+
+  @outcome.kind is :game
+}
+
+pub fn total_points(entries: [Entry]) -> HalfPoints {
+  // A win or a full bye is two half points, a draw or a half bye is one, and the rest are none.
+  claim result == entries.sum(entry => match entry.outcome {
+    :win | :unrated_win | :forfeit_win | :full_bye | :pairing_bye => 2
+    :draw | :unrated_draw | :half_bye => 1
+    else => 0
+  })
+
+  entries.sum(entry => entry.outcome.half_points)
+}
+
+// Writes a score in points, as in 3.5.
+pub fn points_text(score: HalfPoints) -> Text {
+  require score >= 0
+
+  "{score / 2}.{score % 2 * 5}"
+}
+
+expect [0, 1, 7, 20].map(score => points_text(score)) == ["0.0", "0.5", "3.5", "10.0"]
+
+test "each result is worth what the report's layout says" {
+  for outcome in Outcome.all {
+    symbol = "{outcome.symbol}"
+    expected = if "1W+FU".contains(symbol) { 2 } else if "=DH".contains(symbol) { 1 } else { 0 }
+    expect total_points([Entry { ..blank_entry, outcome }]) == expected
+  }
+}

@@ -1,0 +1,38 @@
+// The players of a tournament, and what their lines say, whether or not those agree.
+import ./entries { Entry, HalfPoints, Number, blank_entry, total_points }
+
+pub data Player {
+  line_number: Int,
+  name: Text,
+  // The columns from sex to birth date, exactly as they were written.
+  details: Text,
+  is_rated: Bool,
+  // What the points column says, unless it's blank.
+  stated_points: HalfPoints?,
+  // One for each round, as far as the line goes.
+  entries: List<Entry>,
+}
+
+// Rounds count from 0, until they're shown.
+pub fn Player.entry(self, round: Size) -> Entry {
+  if round < @entries.size { @entries[round] } else { blank_entry }
+}
+
+pub fn Player.points(self) -> HalfPoints { total_points(@entries) }
+
+pub data Tournament { players: Map<Number, Player> }
+
+// Returns none if nobody has that number.
+pub fn Tournament.entry(self, number: Number, round: Size) -> Entry? {
+  player = try @players.get(number)
+  player.entry(round)
+}
+
+pub fn Tournament.round_count(self) -> Size {
+  @players.map((_, player) => player.entries.size).max() else 0
+}
+
+// For a number that's known to be in the tournament.
+pub fn Tournament.player(self, number: Number) -> read Player {
+  @players.get(number) else panic("the number is a player's")
+}
