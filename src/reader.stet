@@ -1,0 +1,148 @@
+// Reads a report. It checks each line's layout, but not whether the lines agree.
+import ./entries { Color, Entry, HalfPoints, Number, Outcome, blank_entry }
+import ./layout { Field, Span }
+import ./report { Encoding, LineEnding, OtherLine, Report }
+import ./tournament { Player, Tournament }
+
+// One message for each line that can't be read.
+pub data Unreadable { messages: List<Text> }
+
+type BadField { column: Int, message: Text }
+
+pub fn read_report(contents: [u8]) -> Report {
+  (encoding, text) = decode(contents.strip_prefix("\u{feff}") else contents)
+  var report = Report {
+    encoding,
+    line_ending: line_ending_of(text),
+    header: [],
+    tournament: Tournament { players: Map() },
+    footer: [],
+  }
+
+  var messages = List<Text>()
+  for index, line in text.replace("\r\n", "\n").replace("\r", "\n").lines() {
+    line_number = index + 1
+    add_line(edit report, line, line_number) catch bad {
+      messages.push("line {line_number}, column {bad.column}: {bad.message}")
+    }
+  }
+
+  if not messages.is_empty() { fail Unreadable { messages } }
+  if report.tournament.players.is_empty() {
+    fail Unreadable { messages: ["there are no player lines, which begin with 001"] }
+  }
+
+  report
+}
+
+fn decode(contents: [u8]) -> (Encoding, Text) {
+  if contents.utf8() is some(text) { (:utf8, text) } else { (:latin1, Text.from_latin1(contents)) }
+}
+
+fn line_ending_of(text: Str) -> LineEnding {
+  if text.contains("\r\n") { :crlf } else if text.contains("\n") { :lf } else { :cr }
+}
+
+fn add_line(edit report: Report, line: Str, line_number: Int) {
+  edit players = report.tournament.players
+  if not line.starts_with(layout.player_code) {
+    edit others = if players.is_empty() { report.header } else { report.footer }
+    others.push(OtherLine { line_number, text: line })
+    return
+  }
+
+  (number, player) = read_player(line.trim_end().char_list(), line_number)
+  if players.get(number) is some(earlier) {
+    fail BadField {
+      column: layout.number_span.first,
+      message: "start number {number} is already used on line {earlier.line_number}",
+    }
+  }
+
+  players[number] = player
+}
+
+fn read_player(line: [Char], line_number: Int) -> (Number, Player) {
+  check_gaps(line, layout.gap_columns)
+  number = read_number(line, layout.number_span, "a start number")
+    else fail unexpected(line, layout.number_span, "a start number")
+  rating = read_number(line, layout.rating_span, "a rating")
+  stated_points = read_points(line)
+  _ = read_number(line, layout.rank_span, "a rank")
+
+  var entries = List<Entry>()
+  for round in 0..layout.rounds_within(line.size) { entries.push(read_entry(line, round)) }
+
+  // A round that's blank on every line hasn't happened yet, so it mustn't add to the round count.
+  while entries.last() == blank_entry { _ = entries.pop() }
+
+  player = Player {
+    line_number,
+    name: layout.name_span.of(line).trim(),
+    details: layout.details_span.of(line),
+    is_rated: rating is not none,
+    stated_points,
+    entries,
+  }
+
+  (number, player)
+}
+
+fn read_entry(line: [Char], round: Size) -> Entry {
+  check_gaps(line, layout.round_gap_columns(round))
+  Entry {
+    opponent: read_number(line, Field.opponent.span(round), "an opponent's start number"),
+    color: read_color(line, Field.color.span(round)),
+    outcome: read_outcome(line, Field.outcome.span(round)),
+  }
+}
+
+fn check_gaps(line: [Char], columns: [Int]) {
+  for column in columns {
+    if line.get(column - 1) is some(found) and found != ' ' {
+      fail unexpected(line, Span { first: column, last: column }, "a space between fields")
+    }
+  }
+}
+
+// Reads a field of four columns. Returns none if it's blank or zero.
+fn read_number(line: [Char], span: Span, wanted: Str) -> Number? {
+  text = span.of(line)
+  if text.is_blank() { return none }
+  Number.of(text.trim().parse_digits(10) else fail unexpected(line, span, wanted))
+}
+
+fn read_points(line: [Char]) -> HalfPoints? {
+  text = layout.points_span.of(line)
+  if text.is_blank() { return none }
+  parse_points(text.trim())
+    else fail unexpected(line, layout.points_span, "whole or half points, such as 3.5")
+}
+
+fn parse_points(text: Str) -> HalfPoints? {
+  (whole, fraction) = text.cut('.')
+  halves = match fraction else "0" {
+    "0" | "00" => 0
+    "5" | "50" => 1
+    else => return none
+  }
+
+  2 * Int(try whole.parse_digits(10)) + halves
+}
+
+fn read_color(line: [Char], span: Span) -> Color {
+  text = span.of(line).lower_ascii()
+  if text == " " { return :neither }
+  Color.all.first_where(color => text == "{color.symbol}")
+    else fail unexpected(line, span, "a color (w, b or -)")
+}
+
+fn read_outcome(line: [Char], span: Span) -> Outcome {
+  text = span.of(line).upper_ascii()
+  Outcome.all.first_where(outcome => text == "{outcome.symbol}")
+    else fail unexpected(line, span, "a result (1, =, 0, W, D, L, +, -, F, U, H or Z)")
+}
+
+fn unexpected(line: [Char], span: Span, wanted: Str) -> BadField {
+  BadField { column: span.first, message: "expected {wanted}, but found \"{span.of(line)}\"" }
+}

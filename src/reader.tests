@@ -1,0 +1,83 @@
+import ./samples { player_line, report_text, tournament_of }
+
+const full_line = "001   12 wWGM Hale, Ingrid                      2311 NOR     1503014 1990/11/30  1.5    3  0007 w 1     9 B d"
+
+fn messages_for(text: Str) -> List<Text> {
+  _ = read_report(text) catch e { return e.messages }
+  []
+}
+
+// Returns `full_line` with some text written over it.
+fn overtyped(column: Int, text: Str) -> Text {
+  "{full_line[..column - 1]}{text}{full_line[column - 1 + text.size..]}"
+}
+
+test "every field of a player's line is read" {
+  report = read_report("012 Open\n{full_line}\n013 Team\n")
+  expect report.header == [OtherLine { line_number: 1, text: "012 Open" }]
+  expect report.footer == [OtherLine { line_number: 3, text: "013 Team" }]
+  expect report.tournament.player(12) == Player {
+    line_number: 2,
+    name: "Hale, Ingrid",
+    details: full_line[9..79],
+    is_rated: true,
+    stated_points: 3,
+    entries: [
+      Entry { opponent: 7, color: :white, outcome: :win },
+      Entry { opponent: 9, color: :black, outcome: :unrated_draw },
+    ],
+  }
+}
+
+test "blank fields and rounds" {
+  tournament = tournament_of(["          0000 - H  0000 -  ", "       U", "0001 w"])
+  expect tournament.player(1).entries == [blank_entry, Entry { ..blank_entry, outcome: :half_bye }]
+  expect tournament.player(2).entries == [Entry { ..blank_entry, outcome: :pairing_bye }]
+  expect tournament.player(3).entries == [Entry { opponent: 1, color: :white, outcome: :blank }]
+  expect tournament.player(1).stated_points is none
+}
+
+test "any line ending, with or without a byte order mark" {
+  ending = each(LineEnding.all)
+  text = report_text(["0002 w 1", "0001 b 0"])
+  report = read_report(each("", "\u{feff}") + text.replace("\n", ending.text))
+  expect report == Report { ..read_report(text), line_ending: ending }
+}
+
+test "a column is a character, in UTF-8 or in Latin-1" {
+  line = player_line(1, "Müller", "0000 - H")
+  in_utf8 = read_report(line)
+  expect in_utf8.tournament.player(1).name == "Müller"
+  expect in_utf8.tournament.player(1).points() == 1
+  expect read_report(line.bytes.replace("ü", [0xfc])) == Report { ..in_utf8, encoding: :latin1 }
+}
+
+expect ["3", "3.0", "3.5", "0.50", "99.5"].filter_map(parse_points) == [6, 6, 7, 1, 199]
+expect ["3.25", "3.", ".5", "-1", "3,5", "3.05"].filter_map(parse_points) == []
+
+test "a bad field is reported with its column" {
+  (column, typed, message) = each(
+    (5, "   0", "expected a start number, but found \"   0\""),
+    (49, "23l1", "expected a rating, but found \"23l1\""),
+    (81, "1.25", "expected whole or half points, such as 3.5, but found \"1.25\""),
+    (86, "  3=", "expected a rank, but found \"  3=\""),
+    (92, " -07", "expected an opponent's start number, but found \" -07\""),
+    (96, "\t", "expected a space between fields, but found \"\t\""),
+    (97, "x", "expected a color (w, b or -), but found \"x\""),
+    (109, "2", "expected a result (1, =, 0, W, D, L, +, -, F, U, H or Z), but found \"2\""),
+  )
+  expect messages_for(overtyped(column, typed)) == ["line 1, column {column}: {message}"]
+}
+
+test "a line that has slipped by a column either way is refused" {
+  expect messages_for(full_line.replace("Ingrid ", each("Ingrid", "Ingrid  "))).size == 1
+}
+
+test "every bad line is reported, including a repeated start number" {
+  expect messages_for("{full_line}\n001\n{full_line}") == [
+    "line 2, column 5: expected a start number, but found \"    \"",
+    "line 3, column 5: start number 12 is already used on line 1",
+  ]
+}
+
+expect messages_for("") == ["there are no player lines, which begin with 001"]
