@@ -60,6 +60,11 @@ pub type Fault =
   | results_clash
   | colors_and_results_clash
 
+// Whether the two players name each other, so that both of their entries have this fault.
+pub fn Fault.is_mutual(self) -> Bool {
+  self is :colors_clash | :results_clash | :colors_and_results_clash
+}
+
 table results_match(mine: Outcome, theirs: Outcome) -> Bool {
   :win                          | :loss         => true
   :draw                         | :draw         => true

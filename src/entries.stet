@@ -45,6 +45,15 @@ pub fn Entry.is_played(self) -> Bool {
   @outcome.kind is :game
 }
 
+// Writes an entry as a report does, as in "0012 w 1".
+pub fn Entry.text(self) -> Text {
+  "{opponent_text(@opponent)} {@color.symbol} {@outcome.symbol}"
+}
+
+pub fn opponent_text(opponent: Number?) -> Text {
+  if opponent is some(number) { number.zero_pad(4) } else { "0000" }
+}
+
 pub fn total_points(entries: [Entry]) -> HalfPoints {
   // A win or a full bye is two half points, a draw or a half bye is one, and the rest are none.
   claim result == entries.sum(entry => match entry.outcome {

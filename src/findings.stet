@@ -1,0 +1,102 @@
+// Puts what's wrong with a report into words.
+import printf
+import unicode
+import ./agreement { Conflict }
+import ./entries { Entry, Number, points_text }
+import ./layout
+import ./tournament { Tournament }
+
+pub data Findings { is_clean: Bool, text: Text }
+
+pub fn check(tournament: Tournament) -> Findings {
+  claim if result.is_clean { agreement.agrees(tournament) }
+  claim result.is_clean == (agreement.agrees(tournament) and wrong_totals(tournament).is_empty())
+
+  conflicts = agreement.find_conflicts(tournament)
+  totals = wrong_totals(tournament)
+  Findings {
+    is_clean: conflicts.is_empty() and totals.is_empty(),
+    text: describe_all(tournament, conflicts, totals),
+  }
+}
+
+// Returns a message for each points column that isn't the sum of its line's results.
+pub fn wrong_totals(tournament: Tournament) -> List<Text> {
+  tournament.players.filter_map((number, player) => {
+    stated = try player.stated_points
+    if stated == player.points() { return none }
+    place = "line {player.line_number}, column {layout.points_span.first}"
+    "{place}: {label(tournament, number)} has {points_text(stated)} points, "
+      + "but the results add up to {points_text(player.points())}"
+  })
+}
+
+fn describe_all(tournament: Tournament, conflicts: [Conflict], totals: [Text]) -> Text {
+  var paragraphs = conflicts
+    .filter(conflict => not is_second_side(tournament, conflict))
+    .map(conflict => describe(tournament, conflict))
+  summary = "{paragraphs.size.with_noun("conflict", "conflicts")} and "
+    + "{totals.size.with_noun("wrong total", "wrong totals")} in "
+    + "{tournament.players.size.with_noun("player", "players")} and "
+    + "{tournament.round_count().with_noun("round", "rounds")}.\n"
+  if not totals.is_empty() { paragraphs.push(totals.join("\n") + "\n") }
+  paragraphs.push(summary)
+  paragraphs.join("\n")
+}
+
+// When two players name each other and still disagree, both have the fault, but it's one conflict.
+fn is_second_side(tournament: Tournament, conflict: Conflict) -> Bool {
+  conflict.fault.is_mutual()
+    and opponent_in(tournament, conflict) is some(opponent)
+    and opponent < conflict.number
+}
+
+fn opponent_in(tournament: Tournament, conflict: Conflict) -> Number? {
+  tournament.player(conflict.number).entry(conflict.round).opponent
+}
+
+fn describe(tournament: Tournament, conflict: Conflict) -> Text {
+  headline(tournament, conflict) + quote_entries(tournament, conflict)
+}
+
+fn headline(tournament: Tournament, conflict: Conflict) -> Text {
+  player = label(tournament, conflict.number)
+  opponent =
+    opponent_in(tournament, conflict).map(number => label(tournament, number)) else "nobody"
+  problem = match conflict.fault {
+    :game_without_opponent => "{player} has the result of a played game, but no opponent"
+    :color_without_opponent => "{player} has a color, but no opponent"
+    :own_opponent => "{player} is their own opponent"
+    :unknown_opponent => "{player} names {opponent}, who isn't in the report"
+    :not_named_back => "{player} names {opponent}, who doesn't name them back"
+    :colors_clash => "{player} and {opponent} don't have opposite colors"
+    :results_clash => "{player} and {opponent} don't have compatible results"
+    :colors_and_results_clash =>
+      "{player} and {opponent} have neither opposite colors nor compatible results"
+  }
+
+  "Round {conflict.round + 1}: {problem}\n"
+}
+
+// Shows what each line in the conflict says about its round.
+fn quote_entries(tournament: Tournament, conflict: Conflict) -> Text {
+  var numbers: List<Number> = [conflict.number]
+  if opponent_in(tournament, conflict) is some(opponent) { numbers.push_unique(opponent) }
+  rows = numbers.filter_map(number => {
+    player = try tournament.players.get(number)
+    row: List<Text> = [
+      "  line {player.line_number}",
+      label(tournament, number),
+      player.entry(conflict.round).text().trim_end(),
+    ]
+    row
+  })
+
+  unicode.format_table(rows, [])
+}
+
+// Names a player in a way that's safe to print.
+pub fn label(tournament: Tournament, number: Number) -> Text {
+  player = tournament.players.get(number) else return "#{number}"
+  printf.replace_control_chars("#{number} {player.name}".trim_end())
+}

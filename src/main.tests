@@ -1,0 +1,35 @@
+// These tests run the real main on a simulated machine.
+import server/scenarios { CommandResult, run_command }
+import ./samples { report_text }
+
+fn with_report(text: Str, scene: fn()) {
+  scenarios.run(main, autostart: false, files: [("in.trf", text)], scene)
+}
+
+test "check passes a report whose lines agree, from a file or standard input" with scenarios {
+  text = report_text(["0002 w 1", "0001 b 0"])
+  passed = CommandResult { stdout: "0 conflicts and 0 wrong totals in 2 players and 1 round.\n" }
+  with_report(text, () => {
+    expect run_command("check in.trf") == passed
+    expect run_command("check -", input: text) == passed
+  })
+}
+
+test "check exits with 1 for a conflict" with scenarios {
+  with_report(report_text(["0002 w 1", "0001 b 1"]), () => {
+    run = run_command("check in.trf")
+    expect run.exit_code == 1 and run.stdout.starts_with("Round 1: #1 Ann and #2 Bob")
+  })
+}
+
+test "a report that can't be read exits with 2" with scenarios {
+  with_report(report_text(["0002 x 1"]), () => {
+    expect run_command("check in.trf") == CommandResult {
+      exit_code: 2,
+      stderr: "trfcheck: line 1, column 97: expected a color (w, b or -), but found \"x\"\n",
+    }
+
+    expect run_command("check missing")
+      == CommandResult { exit_code: 2, stderr: "trfcheck: \"missing\": no such file or folder\n" }
+  })
+}
