@@ -47,12 +47,8 @@ fn describe_all(tournament: Tournament, conflicts: [Conflict], totals: [Text]) -
 // When two players name each other and still disagree, both have the fault, but it's one conflict.
 fn is_second_side(tournament: Tournament, conflict: Conflict) -> Bool {
   conflict.fault.is_mutual()
-    and opponent_in(tournament, conflict) is some(opponent)
+    and tournament.opponent(conflict.number, conflict.round) is some(opponent)
     and opponent < conflict.number
-}
-
-fn opponent_in(tournament: Tournament, conflict: Conflict) -> Number? {
-  tournament.player(conflict.number).entry(conflict.round).opponent
 }
 
 fn describe(tournament: Tournament, conflict: Conflict) -> Text {
@@ -61,8 +57,9 @@ fn describe(tournament: Tournament, conflict: Conflict) -> Text {
 
 fn headline(tournament: Tournament, conflict: Conflict) -> Text {
   player = label(tournament, conflict.number)
-  opponent =
-    opponent_in(tournament, conflict).map(number => label(tournament, number)) else "nobody"
+  opponent = tournament.opponent(conflict.number, conflict.round)
+      .map(number => label(tournament, number))
+    else "nobody"
   problem = match conflict.fault {
     :game_without_opponent => "{player} has the result of a played game, but no opponent"
     :color_without_opponent => "{player} has a color, but no opponent"
@@ -81,7 +78,10 @@ fn headline(tournament: Tournament, conflict: Conflict) -> Text {
 // Shows what each line in the conflict says about its round.
 fn quote_entries(tournament: Tournament, conflict: Conflict) -> Text {
   var numbers: List<Number> = [conflict.number]
-  if opponent_in(tournament, conflict) is some(opponent) { numbers.push_unique(opponent) }
+  if tournament.opponent(conflict.number, conflict.round) is some(opponent) {
+    numbers.push_unique(opponent)
+  }
+
   rows = numbers.filter_map(number => {
     player = try tournament.players.get(number)
     row: List<Text> = [

@@ -28,6 +28,10 @@ pub fn Tournament.entry(self, number: Number, round: Size) -> Entry? {
   player.entry(round)
 }
 
+pub fn Tournament.opponent(self, number: Number, round: Size) -> Number? {
+  (try @entry(number, round)).opponent
+}
+
 pub fn Tournament.round_count(self) -> Size {
   @players.map((_, player) => player.entries.size).max() else 0
 }

@@ -1,0 +1,126 @@
+// Finds the changes to a single field that would settle a conflict.
+import ./agreement { Conflict, agrees_at, fault_at, fault_in }
+import ./entries { Color, Entry, Number, Outcome }
+import ./tournament { Tournament }
+
+pub type Change = opponent(Number?) | color(Color) | outcome(Outcome)
+
+pub fn Change.applied_to(self, entry: Entry) -> Entry {
+  // At most one field changes.
+  claim [
+    result.opponent == entry.opponent,
+    result.color == entry.color,
+    result.outcome == entry.outcome,
+  ].count(is_kept => is_kept) >= 2
+
+  match self {
+    :opponent(opponent) => Entry { ..entry, opponent }
+    :color(color) => Entry { ..entry, color }
+    :outcome(outcome) => Entry { ..entry, outcome }
+  }
+}
+
+pub data Repair { number: Number, round: Size, change: Change }
+
+// `after` is `before` with the repair typed in.
+pub spec fn is_applied(before: Tournament, repair: Repair, after: Tournament) -> Bool {
+  every number: Number, round: Size {
+    after.entry(number, round)
+      == if number == repair.number and round == repair.round {
+        before.entry(number, round).map(entry => repair.change.applied_to(entry))
+      } else {
+        before.entry(number, round)
+      }
+  }
+}
+
+// Who names each player as their opponent, in each round.
+pub type Mentions { by_opponent: Map<(Number, Size), List<Number>> }
+
+// Only a faulty entry matters here, since the two sides of a sound game are never repaired.
+pub fn Mentions.among(tournament: Tournament, conflicts: [Conflict]) -> Mentions {
+  var by_opponent = Map<(Number, Size), List<Number>>()
+  for conflict in conflicts {
+    opponent = tournament.opponent(conflict.number, conflict.round) else continue
+    if opponent == conflict.number { continue }
+    by_opponent.get_or_insert((opponent, conflict.round), []).push(conflict.number)
+  }
+
+  Mentions { by_opponent }
+}
+
+pub fn find_repairs(
+  tournament: Tournament,
+  conflict: Conflict,
+  mentions: Mentions,
+) -> List<Repair> {
+  // Each repair settles the conflict, and every entry that agreed before it still does.
+  claim every repair in result, after: Tournament {
+    if is_applied(tournament, repair, after) {
+      agrees_at(after, conflict.number, conflict.round) and every number: Number, round: Size {
+        if agrees_at(tournament, number, round) { agrees_at(after, number, round) }
+      }
+    }
+  }
+
+  candidates(tournament, conflict, mentions).filter(repair => settles(tournament, conflict, repair))
+}
+
+// Proposes changes for `settles` to judge. None of them parts two players who name each other, or
+// leaves a player with no opponent while somebody names them.
+fn candidates(tournament: Tournament, conflict: Conflict, mentions: Mentions) -> List<Repair> {
+  Conflict { number, round, fault } = conflict
+  opponent = tournament.opponent(number, round)
+  if fault.is_mutual() and opponent is some(other) {
+    return color_and_result_changes(number, round) + color_and_result_changes(other, round)
+  }
+
+  named_by = mentions.by_opponent.get((number, round)) else []
+  var repairs = named_by.map(other => Repair { number, round, change: :opponent(other) })
+  if opponent is some(other) {
+    repairs.push(Repair { number: other, round, change: :opponent(number) })
+  }
+
+  if named_by.is_empty() {
+    repairs.push(Repair { number, round, change: :opponent(none) })
+    repairs.append(color_and_result_changes(number, round))
+  }
+
+  repairs
+}
+
+// A blank result means the same as Z, so it isn't proposed as well.
+fn color_and_result_changes(number: Number, round: Size) -> List<Repair> {
+  Color.all.map(color => Repair { number, round, change: :color(color) })
+    + Outcome.all
+      .filter(outcome => outcome != :blank)
+      .map(outcome => Repair { number, round, change: :outcome(outcome) })
+}
+
+fn settles(tournament: Tournament, conflict: Conflict, repair: Repair) -> Bool {
+  is_in_sound_game = tournament.opponent(repair.number, repair.round) is not none
+    and fault_at(tournament, repair.number, repair.round) is none
+
+  repair.round == conflict.round
+    and not is_in_sound_game
+    and is_sound_after(tournament, repair, repair.number)
+    and is_sound_after(tournament, repair, conflict.number)
+}
+
+fn is_sound_after(tournament: Tournament, repair: Repair, number: Number) -> Bool {
+  entry = entry_after(tournament, repair, number) else return false
+  fault_in(number, entry, other => entry_after(tournament, repair, other)) is none
+}
+
+fn entry_after(tournament: Tournament, repair: Repair, number: Number) -> Entry? {
+  entry = try tournament.entry(number, repair.round)
+  if number == repair.number { repair.change.applied_to(entry) } else { entry }
+}
+
+// When two results clash, the points column is a hint about which of them was mistyped.
+pub fn Repair.fits_stated_points(self, tournament: Tournament) -> Bool {
+  :outcome(outcome) = @change else return false
+  player = tournament.player(@number)
+  player.stated_points
+    == player.points() - player.entry(@round).outcome.half_points + outcome.half_points
+}
