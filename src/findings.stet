@@ -2,8 +2,9 @@
 import printf
 import unicode
 import ./agreement { Conflict }
-import ./entries { Entry, Number, points_text }
-import ./layout
+import ./entries { Number, opponent_text, points_text }
+import ./layout { Field }
+import ./repairs { Mentions, Repair }
 import ./tournament { Tournament }
 
 pub data Findings { is_clean: Bool, text: Text }
@@ -32,9 +33,7 @@ pub fn wrong_totals(tournament: Tournament) -> List<Text> {
 }
 
 fn describe_all(tournament: Tournament, conflicts: [Conflict], totals: [Text]) -> Text {
-  var paragraphs = conflicts
-    .filter(conflict => not is_second_side(tournament, conflict))
-    .map(conflict => describe(tournament, conflict))
+  var paragraphs = group_conflicts(tournament, conflicts).map(group => describe(tournament, group))
   summary = "{paragraphs.size.with_noun("conflict", "conflicts")} and "
     + "{totals.size.with_noun("wrong total", "wrong totals")} in "
     + "{tournament.players.size.with_noun("player", "players")} and "
@@ -44,6 +43,27 @@ fn describe_all(tournament: Tournament, conflicts: [Conflict], totals: [Text]) -
   paragraphs.join("\n")
 }
 
+// Faulty entries that are shown as one conflict, since the same repairs settle them all.
+type Group { conflicts: List<Conflict>, repairs: List<Repair> }
+
+// A mistyped opponent puts a fault on both players' lines, and this brings the two together.
+fn group_conflicts(tournament: Tournament, conflicts: [Conflict]) -> List<Group> {
+  mentions = Mentions.among(tournament, conflicts)
+  var groups = List<Group>(), positions = Map<List<Repair>, Size>()
+  for conflict in conflicts {
+    if is_second_side(tournament, conflict) { continue }
+    found = repairs.find_repairs(tournament, conflict, mentions)
+    if positions.get(found) is some(position) {
+      groups[position].conflicts.push(conflict)
+    } else {
+      if not found.is_empty() { positions[found] = groups.size }
+      groups.push(Group { conflicts: [conflict], repairs: found })
+    }
+  }
+
+  groups
+}
+
 // When two players name each other and still disagree, both have the fault, but it's one conflict.
 fn is_second_side(tournament: Tournament, conflict: Conflict) -> Bool {
   conflict.fault.is_mutual()
@@ -51,8 +71,10 @@ fn is_second_side(tournament: Tournament, conflict: Conflict) -> Bool {
     and opponent < conflict.number
 }
 
-fn describe(tournament: Tournament, conflict: Conflict) -> Text {
-  headline(tournament, conflict) + quote_entries(tournament, conflict)
+fn describe(tournament: Tournament, group: Group) -> Text {
+  group.conflicts.map(conflict => headline(tournament, conflict)).join("")
+    + quote_entries(tournament, group.conflicts)
+    + list_repairs(tournament, group.repairs)
 }
 
 fn headline(tournament: Tournament, conflict: Conflict) -> Text {
@@ -76,10 +98,12 @@ fn headline(tournament: Tournament, conflict: Conflict) -> Text {
 }
 
 // Shows what each line in the conflict says about its round.
-fn quote_entries(tournament: Tournament, conflict: Conflict) -> Text {
-  var numbers: List<Number> = [conflict.number]
-  if tournament.opponent(conflict.number, conflict.round) is some(opponent) {
-    numbers.push_unique(opponent)
+fn quote_entries(tournament: Tournament, conflicts: [Conflict]) -> Text {
+  round = conflicts[0].round
+  var numbers = List<Number>()
+  for conflict in conflicts {
+    numbers.push_unique(conflict.number)
+    if tournament.opponent(conflict.number, round) is some(other) { numbers.push_unique(other) }
   }
 
   rows = numbers.filter_map(number => {
@@ -87,12 +111,37 @@ fn quote_entries(tournament: Tournament, conflict: Conflict) -> Text {
     row: List<Text> = [
       "  line {player.line_number}",
       label(tournament, number),
-      player.entry(conflict.round).text().trim_end(),
+      player.entry(round).text().trim_end(),
     ]
     row
   })
 
   unicode.format_table(rows, [])
+}
+
+fn list_repairs(tournament: Tournament, found: [Repair]) -> Text {
+  if found.is_empty() { return "  No change to a single field settles this.\n" }
+
+  var text = ""
+  for index, repair in found.sorted_by(repair => not repair.fits_stated_points(tournament)) {
+    lead = if index == 0 { "Repair:" } else { "    or:" }
+    hint = if repair.fits_stated_points(tournament) { " (fits the points column)" } else { "" }
+    text.add("  {lead} {describe_repair(tournament, repair)}{hint}\n")
+  }
+
+  text
+}
+
+fn describe_repair(tournament: Tournament, repair: Repair) -> Text {
+  player = tournament.player(repair.number)
+  (field, value): (Field, Text) = match repair.change {
+    :opponent(opponent) => (:opponent, opponent_text(opponent))
+    :color(color) => (:color, "{color.symbol}")
+    :outcome(outcome) => (:outcome, "{outcome.symbol}")
+  }
+
+  place = "line {player.line_number}, column {field.span(repair.round).first}"
+  "{place}: change the {field.title} of #{repair.number} to {value}"
 }
 
 // Names a player in a way that's safe to print.

@@ -22,10 +22,39 @@ test "a game that two players disagree about is one conflict" {
     Round 1: #1 Ann and #2 Bob have neither opposite colors nor compatible results
       line 1  #1 Ann  0002 w 1
       line 2  #2 Bob  0001 w 1
+      No change to a single field settles this.
 
     1 conflict and 0 wrong totals in 2 players and 1 round.
 
     """
+}
+
+test "a mistyped opponent is one conflict, with one repair" {
+  expect check(tournament_of(["0002 w 1", "0003 b 0", "0000 - U"])).text == """
+    Round 1: #1 Ann names #2 Bob, who doesn't name them back
+    Round 1: #2 Bob names #3 Cy, who doesn't name them back
+      line 1  #1 Ann  0002 w 1
+      line 2  #2 Bob  0003 b 0
+      line 3  #3 Cy   0000 - U
+      Repair: line 2, column 92: change the opponent of #2 to 0001
+
+    1 conflict and 0 wrong totals in 3 players and 1 round.
+
+    """
+}
+
+test "conflicts with no repair stay apart" {
+  text = check(tournament_of(["0008 w 1", "0009 b 0"])).text
+  expect text.ends_with("\n2 conflicts and 0 wrong totals in 2 players and 1 round.\n")
+}
+
+test "the repair that fits the points column comes first" {
+  text = player_line(1, "Ann", "0000 - H  0002 w 1", points: "1.5")
+    + player_line(2, "Bob", "0000 - H  0001 b =", points: "0.5")
+  expect check(reader.read_report(text).tournament).text.lines()[3..5] == [
+    "  Repair: line 2, column 109: change the result of #2 to 0 (fits the points column)",
+    "      or: line 1, column 109: change the result of #1 to =",
+  ]
 }
 
 test "a wrong total is found, and a name can't control the terminal" {
