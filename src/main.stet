@@ -1,20 +1,30 @@
 // The command line, and all reading and writing. The other modules use no ports.
 import cli
 import io
+import ./agreement { Agreed }
 import ./findings
 import ./reader
 import ./report { Report }
+import ./standings
+import ./tiebreaks { Tiebreak }
+import ./tournament { Tournament }
 
 // Checks a chess tournament report in FIDE's fixed-column layout (TRF16).
 type Command =
-  | check(report: cli.FileOrDash)  // list the conflicts and wrong totals
+  | check(report: cli.FileOrDash)  // list the conflicts, with repairs, and the wrong totals
+  | standings(report: cli.FileOrDash, Ranking)  // print the standings
+
+data Ranking {
+  tiebreaks: Text = "PS",  // in order, with commas: PS, WIN, WON, BPG, or none
+}
 
 Command is cli.Cli
+Ranking is cli.Cli { tiebreaks as "-t --tiebreaks LIST" }
 
 table Status | exit_code: u8 {
   ok         | 0
   faulty     | 1
-  unreadable | 2
+  bad_input  | 2
   not_saved  | 3
 }
 
@@ -34,6 +44,7 @@ fn main() -> u8 {
 fn run(command: Command) -> Status {
   match command {
     :check(file) => check(load(file))
+    :standings(file, ranking) => print_standings(file, chosen_tiebreaks(ranking))
   }
 }
 
@@ -43,12 +54,36 @@ fn check(report: Report) -> Status {
   if found.is_clean { :ok } else { :faulty }
 }
 
-fn load(file: cli.FileOrDash) -> Report {
-  contents = io.reader_or_stdin(file.path()).read_all() catch e {
-    fail Stop { status: :unreadable, messages: ["{e}"] }
+fn print_standings(file: cli.FileOrDash, chosen: [Tiebreak]) -> Status {
+  agreed = accept(load(file).tournament)
+  print(standings.format_standings(agreed.tournament, standings.rank(agreed, chosen), chosen))
+  :ok
+}
+
+fn chosen_tiebreaks(ranking: Ranking) -> List<Tiebreak> {
+  tiebreaks.parse_list(ranking.tiebreaks) else {
+    codes = Tiebreak.all.map(tiebreak => tiebreak.code).join(", ")
+    fail Stop { status: :bad_input, messages: ["--tiebreaks takes a list of {codes}, or none"] }
+  }
+}
+
+// A conflict stops the run. A wrong total is only pointed out, since points are worked out again.
+fn accept(take tournament: Tournament) -> Agreed {
+  agreed = Agreed.of(tournament) else fail Stop {
+    status: :faulty,
+    messages: ["the report has conflicts, which `trfcheck check` lists"],
   }
 
-  reader.read_report(contents) catch e { fail Stop { status: :unreadable, messages: e.messages } }
+  print_messages(findings.wrong_totals(agreed.tournament))
+  agreed
+}
+
+fn load(file: cli.FileOrDash) -> Report {
+  contents = io.reader_or_stdin(file.path()).read_all() catch e {
+    fail Stop { status: :bad_input, messages: ["{e}"] }
+  }
+
+  reader.read_report(contents) catch e { fail Stop { status: :bad_input, messages: e.messages } }
 }
 
 fn print(text: Str) {

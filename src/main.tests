@@ -1,6 +1,6 @@
 // These tests run the real main on a simulated machine.
 import server/scenarios { CommandResult, run_command }
-import ./samples { report_text }
+import ./samples { player_line, report_text }
 
 fn with_report(text: Str, scene: fn()) {
   scenarios.run(main, autostart: false, files: [("in.trf", text)], scene)
@@ -31,5 +31,25 @@ test "a report that can't be read exits with 2" with scenarios {
 
     expect run_command("check missing")
       == CommandResult { exit_code: 2, stderr: "trfcheck: \"missing\": no such file or folder\n" }
+  })
+}
+
+test "standings counts the results, whatever the points column says" with scenarios {
+  with_report(player_line(1, "Ann", "0000 - H", points: "4.0"), () => {
+    expect run_command("standings in.trf --tiebreaks WIN") == CommandResult {
+      stdout: "Rank  No.  Name  Points  WIN\n   1    1  Ann      0.5    0\n",
+      stderr: "trfcheck: line 1, column 81: #1 Ann has 4.0 points, but the results add up to 0.5\n",
+    }
+
+    expect run_command("standings in.trf --tiebreaks luck").exit_code == 2
+  })
+}
+
+test "a report with a conflict isn't ranked" with scenarios {
+  with_report(report_text(["0002 w 1", "0001 b 1"]), () => {
+    expect run_command("standings in.trf") == CommandResult {
+      exit_code: 1,
+      stderr: "trfcheck: the report has conflicts, which `trfcheck check` lists\n",
+    }
   })
 }
