@@ -3,10 +3,11 @@ import cli
 import io
 import ./agreement { Agreed }
 import ./findings
+import ./opposition { System }
 import ./reader
 import ./report { Report }
 import ./standings
-import ./tiebreaks { Tiebreak }
+import ./tiebreaks { Rules, Tiebreak }
 import ./tournament { Tournament }
 
 // Checks a chess tournament report in FIDE's fixed-column layout (TRF16).
@@ -15,11 +16,12 @@ type Command =
   | standings(report: cli.FileOrDash, Ranking)  // print the standings
 
 data Ranking {
-  tiebreaks: Text = "PS",  // in order, with commas: PS, WIN, WON, BPG, or none
+  system: System = :swiss,  // how the players were paired
+  tiebreaks: Text?,  // in order, with commas: DE, BH, BH-C1, BH-M1, SB, PS, WIN, WON, BPG, or none
 }
 
 Command is cli.Cli
-Ranking is cli.Cli { tiebreaks as "-t --tiebreaks LIST" }
+Ranking is cli.Cli { system as "--system", tiebreaks as "-t --tiebreaks LIST" }
 
 table Status | exit_code: u8 {
   ok         | 0
@@ -44,7 +46,7 @@ fn main() -> u8 {
 fn run(command: Command) -> Status {
   match command {
     :check(file) => check(load(file))
-    :standings(file, ranking) => print_standings(file, chosen_tiebreaks(ranking))
+    :standings(file, ranking) => print_standings(file, ranking.rules())
   }
 }
 
@@ -54,17 +56,21 @@ fn check(report: Report) -> Status {
   if found.is_clean { :ok } else { :faulty }
 }
 
-fn print_standings(file: cli.FileOrDash, chosen: [Tiebreak]) -> Status {
+fn print_standings(file: cli.FileOrDash, rules: Rules) -> Status {
   agreed = accept(load(file).tournament)
-  print(standings.format_standings(agreed.tournament, standings.rank(agreed, chosen), chosen))
+  placings = standings.rank(agreed, rules)
+  print(standings.format_standings(agreed.tournament, placings, rules.tiebreaks))
   :ok
 }
 
-fn chosen_tiebreaks(ranking: Ranking) -> List<Tiebreak> {
-  tiebreaks.parse_list(ranking.tiebreaks) else {
+fn Ranking.rules(self) -> Rules {
+  list = @tiebreaks else return Rules { system: @system, tiebreaks: tiebreaks.usual_for(@system) }
+  chosen = tiebreaks.parse_list(list) else {
     codes = Tiebreak.all.map(tiebreak => tiebreak.code).join(", ")
     fail Stop { status: :bad_input, messages: ["--tiebreaks takes a list of {codes}, or none"] }
   }
+
+  Rules { system: @system, tiebreaks: chosen }
 }
 
 // A conflict stops the run. A wrong total is only pointed out, since points are worked out again.

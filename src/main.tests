@@ -53,3 +53,12 @@ test "a report with a conflict isn't ranked" with scenarios {
     }
   })
 }
+
+test "each system has its usual tiebreaks" with scenarios {
+  with_report(report_text(["0002 w 1", "0001 b 0"]), () => {
+    expect run_command("standings in.trf").stdout.lines()[0].ends_with("Points  BH-C1   BH    SB")
+    expect run_command("standings in.trf --system round-robin").stdout
+      .lines()[0]
+      .ends_with("Points   DE  WIN    SB")
+  })
+}

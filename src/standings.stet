@@ -2,7 +2,7 @@
 import unicode { Align }
 import ./agreement { Agreed }
 import ./entries { HalfPoints, Number, points_text }
-import ./tiebreaks { Tiebreak }
+import ./tiebreaks { Rules, Tiebreak }
 import ./tournament { Tournament }
 
 // `scores` has one for each tiebreak.
@@ -15,7 +15,7 @@ fn Row.is_ahead_of(self, other: Row) -> Bool {
 }
 
 // Lists the players from first to last. Those who are still tied share a rank.
-pub fn rank(agreed: Agreed, chosen: [Tiebreak]) -> List<Placing> {
+pub fn rank(agreed: Agreed, rules: Rules) -> List<Placing> {
   // Everyone is listed, with the points of their own line, and more points means a better rank.
   claim result.size == agreed.tournament.players.size
   claim every number, _ in agreed.tournament.players {
@@ -30,14 +30,10 @@ pub fn rank(agreed: Agreed, chosen: [Tiebreak]) -> List<Placing> {
     if a.row.points > b.row.points { a.rank < b.rank }
   }
 
-  tournament = agreed.tournament
-  var rows = tournament.players.map((number, player) => {
-    Row { number, points: player.points(), scores: [] }
+  scores = tiebreaks.score_all(agreed.tournament, rules)
+  var rows = agreed.tournament.players.map((number, player) => {
+    Row { number, points: player.points(), scores: scores[number] }
   })
-
-  for tiebreak in chosen {
-    for edit row in rows { row.scores.push(tiebreak.score(tournament, row.number)) }
-  }
 
   rows.sort_by(row => row.number)
   rows.sort_with((a, b) => a.is_ahead_of(b))

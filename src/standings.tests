@@ -1,10 +1,11 @@
+import ./opposition { System }
 import ./samples { tournament_of }
 import ./tiebreaks
 
-fn standings_of(lines: [Str], codes: Str) -> Text {
+fn standings_of(lines: [Str], codes: Str, system: System = :swiss) -> Text {
   agreed = Agreed.of(tournament_of(lines)) else panic("the sample has no conflicts")
   chosen = tiebreaks.parse_list(codes) else panic("the codes are tiebreaks")
-  format_standings(agreed.tournament, rank(agreed, chosen), chosen)
+  format_standings(agreed.tournament, rank(agreed, Rules { system, tiebreaks: chosen }), chosen)
 }
 
 // Ann wins a game, Bob wins by forfeit, and Cy has a bye. Di loses as black, and leaves.
@@ -35,6 +36,59 @@ test "tiebreaks apply in order, and byes and forfeits aren't played games" {
        4    4  Di       0.0    1    0  0.0    0
 
     """
+}
+
+// As opponents, Ann counts 2.5, Bob 2, Cy 1.5 and Ed 1.5. Di has left, so her last two rounds count
+// as draws, and she counts 1.
+const swiss: List<Str> = [
+  "0004 w 1  0002 b =  0003 w 1",
+  "0005 b 1  0001 w =  0000 - H",
+  "0000 - U  0005 w =  0001 b 0",
+  "0001 b 0",
+  "0002 w 0  0003 b =  0000 - U",
+]
+
+test "Buchholz and Sonneborn-Berger, worked out by hand" {
+  expect standings_of(swiss, "BH,BH-C1,BH-M1,SB") == """
+    Rank  No.  Name  Points   BH  BH-C1  BH-M1    SB
+       1    1  Ann      2.5  4.5    3.5    1.5  3.50
+       2    2  Bob      2.0  6.0    4.0    1.5  3.75
+       3    3  Cy       1.5  5.5    4.0    1.5  2.25
+       4    5  Ed       1.5  5.0    3.5    1.5  2.25
+       5    4  Di       0.0  2.5    2.5    0.0  0.00
+
+    """
+}
+
+test "in a round robin, a free round counts for nothing and a forfeit counts as a pairing" {
+  lines: List<Str> = [
+    "0000 - Z  0002 w -  0003 b =",
+    "0003 w 0  0001 b +  0000 - Z",
+    "0002 b 1  0000 - Z  0001 w =",
+  ]
+  expect standings_of(lines, "SB", :round_robin) == """
+    Rank  No.  Name  Points    SB
+       1    3  Cy       1.5  1.25
+       2    2  Bob      1.0  0.50
+       3    1  Ann      0.5  0.75
+
+    """
+}
+
+test "direct encounter separates players only if all of them have met" {
+  lines: List<Str> = [
+    "0002 w 0  0003 b 1",
+    "0001 b 1  0004 w 0",
+    "0004 w 0  0001 w 0",
+    "0003 b 1  0002 b 1",
+  ]
+  expect standings_of(lines, "DE").lines()[2..4]
+    == ["   2    2  Bob      1.0  1.0", "   3    1  Ann      1.0  0.0"]
+  expect standings_of(with_unplayed_rounds, "DE").lines()[1..4].all(line => line.ends_with("0.0"))
+}
+
+test "a report with no rounds yet has standings" {
+  expect standings_of([""], "BH-M1,DE").lines()[1] == "   1    1  Ann      0.0    0.0  0.0"
 }
 
 expect tiebreaks.parse_list("") is none
