@@ -9,18 +9,35 @@ import ./report { Report }
 import ./standings
 import ./tiebreaks { Rules, Tiebreak }
 import ./tournament { Tournament }
+import ./writer
+
+// Only `save` writes files.
+claim never uses files except [files.read, save]
 
 // Checks a chess tournament report in FIDE's fixed-column layout (TRF16).
 type Command =
   | check(report: cli.FileOrDash)  // list the conflicts, with repairs, and the wrong totals
   | standings(report: cli.FileOrDash, Ranking)  // print the standings
+  // write the report again, with its points, ranks and standings
+  | clean(report: cli.File, Cleaning)
 
 data Ranking {
   system: System = :swiss,  // how the players were paired
   tiebreaks: Text?,  // in order, with commas: DE, BH, BH-C1, BH-M1, SB, PS, WIN, WON, BPG, or none
 }
 
+data Cleaning {
+  system: System = :swiss,  // how the players were paired
+  tiebreaks: Text?,         // as for standings
+  out: cli.File?,           // where to write, in place of standard output
+}
+
 Command is cli.Cli
+
+Cleaning is cli.Cli {
+  system as "--system", tiebreaks as "-t --tiebreaks LIST", out as "-o --out FILE"
+}
+
 Ranking is cli.Cli { system as "--system", tiebreaks as "-t --tiebreaks LIST" }
 
 table Status | exit_code: u8 {
@@ -33,11 +50,13 @@ table Status | exit_code: u8 {
 // Ends a run early, with these lines on standard error.
 type Stop { status: Status, messages: List<Text> }
 
+fn stop(status: Status, message: Str) -> Stop { Stop { status, messages: [message] } }
+
 fn main() -> u8 {
   command = cli.read<Command>("trfcheck") catch e { return cli.report(e) }
-  status = run(command) catch stop {
-    print_messages(stop.messages)
-    stop.status
+  status = run(command) catch stopped {
+    print_messages(stopped.messages)
+    stopped.status
   }
 
   status.exit_code
@@ -45,8 +64,9 @@ fn main() -> u8 {
 
 fn run(command: Command) -> Status {
   match command {
-    :check(file) => check(load(file))
+    :check(file) => check(load(file.path()))
     :standings(file, ranking) => print_standings(file, ranking.rules())
+    :clean(file, cleaning) => clean(file, cleaning)
   }
 }
 
@@ -57,9 +77,26 @@ fn check(report: Report) -> Status {
 }
 
 fn print_standings(file: cli.FileOrDash, rules: Rules) -> Status {
-  agreed = accept(load(file).tournament)
+  agreed = accept(load(file.path()).tournament)
   placings = standings.rank(agreed, rules)
   print(standings.format_standings(agreed.tournament, placings, rules.tiebreaks))
+  :ok
+}
+
+fn clean(file: cli.File, cleaning: Cleaning) -> Status {
+  rules = Ranking { system: cleaning.system, tiebreaks: cleaning.tiebreaks }.rules()
+  report = load(file.path())
+  agreed = accept(report.tournament)
+  contents = writer.write_report(report, standings.rank(agreed, rules), rules.tiebreaks) catch e {
+    fail stop(:faulty, "line {e.line_number}: the points column can't hold 100 points or more")
+  }
+
+  if cleaning.out is some(out) {
+    save(out.path(), contents, source: file.path())
+  } else {
+    print(contents)
+  }
+
   :ok
 }
 
@@ -67,7 +104,7 @@ fn Ranking.rules(self) -> Rules {
   list = @tiebreaks else return Rules { system: @system, tiebreaks: tiebreaks.usual_for(@system) }
   chosen = tiebreaks.parse_list(list) else {
     codes = Tiebreak.all.map(tiebreak => tiebreak.code).join(", ")
-    fail Stop { status: :bad_input, messages: ["--tiebreaks takes a list of {codes}, or none"] }
+    fail stop(:bad_input, "--tiebreaks takes a list of {codes}, or none")
   }
 
   Rules { system: @system, tiebreaks: chosen }
@@ -75,26 +112,34 @@ fn Ranking.rules(self) -> Rules {
 
 // A conflict stops the run. A wrong total is only pointed out, since points are worked out again.
 fn accept(take tournament: Tournament) -> Agreed {
-  agreed = Agreed.of(tournament) else fail Stop {
-    status: :faulty,
-    messages: ["the report has conflicts, which `trfcheck check` lists"],
-  }
+  agreed = Agreed.of(tournament)
+    else fail stop(:faulty, "the report has conflicts, which `trfcheck check` lists")
 
   print_messages(findings.wrong_totals(agreed.tournament))
   agreed
 }
 
-fn load(file: cli.FileOrDash) -> Report {
-  contents = io.reader_or_stdin(file.path()).read_all() catch e {
-    fail Stop { status: :bad_input, messages: ["{e}"] }
-  }
+// Reads standard input if there's no path.
+fn load(path: Path?) -> Report {
+  contents = io.reader_or_stdin(path).read_all() catch e { fail stop(:bad_input, "{e}") }
 
   reader.read_report(contents) catch e { fail Stop { status: :bad_input, messages: e.messages } }
 }
 
-fn print(text: Str) {
+fn save(path: Path, contents: [u8], source: Path) {
+  claim before io.save_or_print(_, _) { io.is_same_file(path, source) returned false }
+
+  {
+    if io.is_same_file(path, source) { fail stop(:bad_input, "--out can't be the report itself") }
+    io.save_or_print(path, add => add(contents))
+  } catch io.Error(e) {
+    fail stop(:not_saved, "the clean report wasn't saved: {e}")
+  }
+}
+
+fn print(text: [u8]) {
   io.with_stdout(add => add(text)) catch e {
-    fail Stop { status: :not_saved, messages: ["the output is incomplete: {e}"] }
+    fail stop(:not_saved, "the output is incomplete: {e}")
   }
 }
 

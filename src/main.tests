@@ -1,5 +1,5 @@
 // These tests run the real main on a simulated machine.
-import server/scenarios { CommandResult, run_command }
+import server/scenarios { CommandResult, check_all_or_nothing, read_file, run_command, write_file }
 import ./samples { player_line, report_text }
 
 fn with_report(text: Str, scene: fn()) {
@@ -45,12 +45,15 @@ test "standings counts the results, whatever the points column says" with scenar
   })
 }
 
-test "a report with a conflict isn't ranked" with scenarios {
+test "a report with a conflict isn't ranked or rewritten" with scenarios {
+  command = each("standings in.trf", "clean in.trf", "clean in.trf --out out.trf")
   with_report(report_text(["0002 w 1", "0001 b 1"]), () => {
-    expect run_command("standings in.trf") == CommandResult {
+    expect run_command(command) == CommandResult {
       exit_code: 1,
       stderr: "trfcheck: the report has conflicts, which `trfcheck check` lists\n",
     }
+
+    expect read_file("out.trf") is none
   })
 }
 
@@ -60,5 +63,30 @@ test "each system has its usual tiebreaks" with scenarios {
     expect run_command("standings in.trf --system round-robin").stdout
       .lines()[0]
       .ends_with("Points   DE  WIN    SB")
+  })
+}
+
+test "clean corrects the totals, so that its report passes check" with scenarios {
+  with_report(player_line(1, "Ann", "0000 - H", points: "4.0"), () => {
+    expect run_command("check in.trf").exit_code == 1
+    expect run_command("clean in.trf -o out.trf").exit_code == 0
+    expect read_file("out.trf") == run_command("clean in.trf").stdout
+    expect run_command("check out.trf").exit_code == 0
+  })
+}
+
+test "the report itself is never overwritten" with scenarios {
+  text = report_text(["0000 - H"])
+  with_report(text, () => {
+    expect run_command("clean in.trf --out ./in.trf")
+      == CommandResult { exit_code: 2, stderr: "trfcheck: --out can't be the report itself\n" }
+    expect read_file("in.trf") == text
+  })
+}
+
+test "whatever fails, the output is the old file or the new one" with scenarios {
+  with_report(report_text(["0000 - H"]), () => {
+    write_file("out.trf", "an earlier report")
+    check_all_or_nothing("clean in.trf --out out.trf")
   })
 }

@@ -14,6 +14,9 @@ pub table LineEnding | text: Str {
 // A line that isn't a player's, such as the tournament's name or a team.
 pub data OtherLine { line_number: Int, text: Text }
 
+// The three characters that say what kind of line it is.
+pub fn OtherLine.code(self) -> Str { @text.first_chars(3) }
+
 pub data Report {
   encoding: Encoding,
   line_ending: LineEnding,

@@ -1,0 +1,72 @@
+// Writes a clean report, with its points, ranks and player counts worked out again.
+import ./entries { Entry, Number, blank_entry, points_text }
+import ./layout { Span }
+import ./report { Encoding, OtherLine, Report }
+import ./standings { Placing }
+import ./tiebreaks { Tiebreak }
+import ./tournament { Player, Tournament }
+
+// The layout has no columns for tiebreak scores, so the standings go at the end, as comments.
+const standings_prefix = "### | "
+
+// The points column can't hold 100.0 or more.
+pub data TooManyPoints { line_number: Int }
+
+// `placings` are the standings of the report's tournament.
+pub fn write_report(report: Report, placings: [Placing], chosen: [Tiebreak]) -> List<u8> {
+  tournament = report.tournament
+  var lines = other_lines(report.header, tournament)
+  for placing in placings.sorted_by(placing => placing.row.number) {
+    lines.push(player_line(tournament.player(placing.row.number), placing))
+  }
+
+  lines.append(other_lines(report.footer, tournament))
+  for line in standings.format_standings(tournament, placings, chosen).lines() {
+    lines.push("{standings_prefix}{line}")
+  }
+
+  ending = report.line_ending.text
+  encode(lines.join(ending) + ending, report.encoding)
+}
+
+// Leaves out the standings of an earlier run.
+fn other_lines(lines: [OtherLine], tournament: Tournament) -> List<Text> {
+  lines.filter(line => not line.text.starts_with(standings_prefix)).map(line => match line.code() {
+    "062" => "062 {tournament.players.size}"
+    "072" => "072 {tournament.players.count((_, player) => player.is_rated)}"
+    else => line.text
+  })
+}
+
+fn player_line(player: Player, placing: Placing) -> Text {
+  points = points_text(placing.row.points)
+  if points.size > layout.points_span.width() {
+    fail TooManyPoints { line_number: player.line_number }
+  }
+
+  fields: List<Text> = [
+    layout.player_code,
+    align_right("{placing.row.number}", layout.number_span),
+    player.details,
+    align_right(points, layout.points_span),
+    align_right("{placing.rank}", layout.rank_span),
+  ]
+  var line = fields.join(" ")
+  for entry in player.entries { line.add("  {entry_text(entry)}") }
+  line.trim_end()
+}
+
+fn align_right(text: Str, span: Span) -> Text { text.pad_start(span.width()) }
+
+fn entry_text(entry: Entry) -> Text {
+  text = entry.text()
+  if entry == blank_entry { " ".repeat(text.size) } else { text }
+}
+
+fn encode(text: Str, encoding: Encoding) -> List<u8> {
+  match encoding {
+    :utf8 => copy text.bytes
+    // Only the standings can have a character outside Latin-1: the mark for an unprintable one.
+    :latin1 => text.char_list().map(char => u8.of(Int(char)) else '?')
+  }
+}
