@@ -1,7 +1,9 @@
 // What a player's line says about one round.
 
 // A player's start number. The report gives it four columns, and uses 0000 for nobody.
-pub type Number = Int where 1 <= it <= 9999
+pub type Number = Int where 1 <= it <= highest_number
+
+pub const highest_number = 9999
 
 // Every score is a whole number of half points, so none is ever rounded.
 pub type HalfPoints = Int
