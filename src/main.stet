@@ -3,7 +3,9 @@ import cli
 import io
 import ./agreement { Agreed }
 import ./findings
+import ./no_shows
 import ./opposition { System }
+import ./other_lines
 import ./reader
 import ./report { Report }
 import ./standings
@@ -27,6 +29,7 @@ data Ranking {
 }
 
 data Cleaning {
+  remove_no_shows: Bool,    // remove the players who never came, and renumber the rest
   system: System = :swiss,  // how the players were paired
   tiebreaks: Text?,         // as for standings
   out: cli.File?,           // where to write, in place of standard output
@@ -85,8 +88,10 @@ fn print_standings(file: cli.FileOrDash, rules: Rules) -> Status {
 
 fn clean(file: cli.File, cleaning: Cleaning) -> Status {
   rules = Ranking { system: cleaning.system, tiebreaks: cleaning.tiebreaks }.rules()
-  report = load(file.path())
-  agreed = accept(report.tournament)
+  var report = load(file.path())
+  var agreed = accept(report.tournament)
+  if cleaning.remove_no_shows { agreed = remove_no_shows(edit report, agreed) }
+
   contents = writer.write_report(report, standings.rank(agreed, rules), rules.tiebreaks) catch e {
     fail stop(:faulty, "line {e.line_number}: the points column can't hold 100 points or more")
   }
@@ -98,6 +103,35 @@ fn clean(file: cli.File, cleaning: Cleaning) -> Status {
   }
 
   :ok
+}
+
+// Returns the tournament that's left, which is also put in the report.
+fn remove_no_shows(edit report: Report, agreed: Agreed) -> Agreed {
+  before = agreed.tournament
+  removal = no_shows.remove_no_shows(agreed)
+  numbers = removal.new_numbers
+  if numbers.is_empty() {
+    fail stop(:faulty, "nobody has played or scored, so nobody would be left")
+  }
+
+  report = Report {
+    ..report,
+    header: other_lines.renumber(report.header, before, numbers),
+    tournament: removal.agreed.tournament,
+    footer: other_lines.renumber(report.footer, before, numbers),
+  } catch e {
+    fail stop(:faulty, "line {e.line_number} can't be renumbered: {e.reason}")
+  }
+
+  print_messages(before.players.filter_map((number, _) => {
+    if numbers.has(number) {
+      none
+    } else {
+      "removing {findings.label(before, number)}, who never came"
+    }
+  }))
+
+  removal.agreed
 }
 
 fn Ranking.rules(self) -> Rules {

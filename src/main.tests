@@ -90,3 +90,34 @@ test "whatever fails, the output is the old file or the new one" with scenarios 
     check_all_or_nothing("clean in.trf --out out.trf")
   })
 }
+
+test "a no-show is removed only on request, from the teams too" with scenarios {
+  team = "013 Rooks".pad_end(36)
+  text = report_text(["0002 w -", "0001 b +  0003 w 1", "0000 - Z  0002 b 0"])
+  with_report("062 3\n{text}{team}   1    3\n", () => {
+    expect run_command("clean in.trf").stdout.contains("Ann")
+
+    run = run_command("clean in.trf --remove-no-shows")
+    expect run.exit_code == 0 and run.stderr == "trfcheck: removing #1 Ann, who never came\n"
+    expect run.stdout.lines()[..4] == [
+      "062 2",
+      "001    1      {"Bob".pad_end(66)} 2.0    1  0000 - +  0002 w 1",
+      "001    2      {"Cy".pad_end(66)} 0.0    2  0000 - Z  0001 b 0",
+      "{team}   2",
+    ]
+  })
+}
+
+test "removal is refused if it would leave nobody, or a stale start number" with scenarios {
+  (text, message) = each(
+    (report_text(["", ""]), "nobody has played or scored, so nobody would be left"),
+    (
+      "XXZ 2\n{report_text(["", "0000 - U"])}",
+      "line 1 can't be renumbered: a line of this kind may hold start numbers",
+    ),
+  )
+  with_report(text, () => {
+    expect run_command("clean in.trf --remove-no-shows")
+      == CommandResult { exit_code: 1, stderr: "trfcheck: {message}\n" }
+  })
+}

@@ -1,0 +1,51 @@
+// Carries a renumbering through to the lines of a report that aren't players'.
+import ./entries { Number }
+import ./no_shows { NewNumbers }
+import ./report { OtherLine }
+import ./tournament { Tournament }
+
+pub data CantRenumber { line_number: Int, reason: Text }
+
+// The kinds of line that never hold a start number: TRF16's tournament details, comments, and the
+// pairing programs' settings for rounds, colors and scoring.
+const codes_without_numbers = "012 022 032 042 052 062 072 082 092 102 112 122 132 ### XXR XXC XXS"
+
+const team_code = "013"
+
+// A team's code and name take this many columns, and its members' start numbers follow.
+const team_heading_width = 36
+
+// `before` is the tournament with its old numbers.
+pub fn renumber(lines: [OtherLine], before: Tournament, numbers: NewNumbers) -> List<OtherLine> {
+  is_unchanged = before.players.all((number, _) => numbers.get(number) == number)
+  lines.map(line => {
+    if is_unchanged or line.text.is_blank() or codes_without_numbers.words().has(line.code()) {
+      line
+    } else if line.code() == team_code {
+      OtherLine { ..line, text: renumber_team(line, before, numbers) }
+    } else {
+      // Copying it could leave a number that now means somebody else.
+      fail refusal(line, "a line of this kind may hold start numbers")
+    }
+  })
+}
+
+fn renumber_team(line: OtherLine, before: Tournament, numbers: NewNumbers) -> Text {
+  heading = line.text.first_chars(team_heading_width)
+  var members = List<Text>()
+  for word in line.text[heading.size..].words() {
+    digits = word.parse_digits(10) else fail refusal(line, "\"{word}\" isn't a start number")
+    if digits == 0 { continue }  // This is an empty place in the team.
+    if Number.of(digits) is some(number) and before.players.has(number) {
+      if numbers.get(number) is some(new) { members.push("{new}".pad_start(4)) }
+    } else {
+      fail refusal(line, "team member {digits} isn't in the report")
+    }
+  }
+
+  (heading + members.join(" ")).trim_end()
+}
+
+fn refusal(line: OtherLine, reason: Str) -> CantRenumber {
+  CantRenumber { line_number: line.line_number, reason }
+}
