@@ -154,3 +154,10 @@ pub fn Agreed.of(take tournament: Tournament) -> Agreed? {
 
   if find_conflicts(tournament).is_empty() { Agreed { tournament } } else { none }
 }
+
+// For a tournament that's made from one that agrees.
+pub fn Agreed.proved(take tournament: Tournament) -> Agreed {
+  proved require agrees(tournament)
+
+  Agreed { tournament }
+}

@@ -1,5 +1,5 @@
 // Removes the players who never came, and closes the gaps in the start numbers.
-import ./agreement { Agreed }
+import ./agreement { Agreed, agrees, agrees_at }
 import ./entries { Entry, Number, highest_number }
 import ./tournament { Player, Tournament }
 
@@ -22,9 +22,7 @@ pub fn remove_no_shows(agreed: Agreed) -> Removal {
   spec numbers = result.new_numbers
 
   // Exactly those who came are kept. They stay in order, and are numbered from 1 with no gaps.
-  claim every number: Number {
-    numbers.has(number) == (before.players.get(number) is some(player) and came(player))
-  }
+  claim every number: Number { numbers.has(number) == attended(before, number) }
 
   claim is_compact(numbers)
   claim after.players.size == numbers.size
@@ -49,11 +47,13 @@ pub fn remove_no_shows(agreed: Agreed) -> Removal {
   }
 
   new_numbers = number_those_who_came(agreed.tournament)
-  Removal {
-    agreed: Agreed.of(renumbered(agreed.tournament, new_numbers))
-      else panic("renumbering keeps the lines in agreement"),
-    new_numbers,
-  }
+  tournament = renumbered(agreed.tournament, new_numbers)
+  proof renumbering_keeps_agreement(agreed.tournament, new_numbers, tournament)
+  Removal { agreed: Agreed.proved(tournament), new_numbers }
+}
+
+spec fn attended(tournament: Tournament, number: Number) -> Bool {
+  tournament.players.get(number) is some(player) and came(player)
 }
 
 spec fn is_compact(numbers: NewNumbers) -> Bool {
@@ -63,8 +63,16 @@ spec fn is_compact(numbers: NewNumbers) -> Bool {
 }
 
 fn number_those_who_came(tournament: Tournament) -> NewNumbers {
+  claim every number: Number { result.has(number) == attended(tournament, number) }
+  claim is_compact(result)
+
   var numbers: NewNumbers = Map()
   for number in 1..highest_number + 1 {
+    invariant numbers.size < number and is_compact(numbers)
+    invariant every other: Number {
+      numbers.has(other) == (other < number and attended(tournament, other))
+    }
+
     if tournament.players.get(number) is some(player) and came(player) {
       numbers[number] = numbers.size + 1
     }
@@ -73,17 +81,44 @@ fn number_those_who_came(tournament: Tournament) -> NewNumbers {
   numbers
 }
 
-fn renumbered(tournament: Tournament, numbers: NewNumbers) -> Tournament {
-  var players = Map<Number, Player>()
-  for number, new in numbers {
-    player = tournament.player(number)
-    players[new] = Player {
-      ..player,
-      entries: player.entries.map(entry => renumbered_entry(entry, numbers)),
+// `after` has just the players in `numbers`, each under their new number.
+spec fn is_renumbered(before: Tournament, numbers: NewNumbers, after: Tournament) -> Bool {
+  (every number, new in numbers {
+    before.players.get(number) is some(was)
+      and after.players.get(new) is some(now)
+      and is_same_player(was, numbers, now)
+  })
+    and every new, _ in after.players {
+      any _, given in numbers { given == new }
     }
-  }
+}
 
-  Tournament { players }
+spec fn is_same_player(was: Player, numbers: NewNumbers, now: Player) -> Bool {
+  now.name == was.name
+    and now.details == was.details
+    and now.entries.size == was.entries.size
+    and every round in 0..was.entries.size {
+      now.entries[round] == renumbered_entry(was.entries[round], numbers)
+    }
+}
+
+fn renumbered(tournament: Tournament, numbers: NewNumbers) -> Tournament {
+  proved require is_compact(numbers)
+  claim is_renumbered(tournament, numbers, result)
+  claim result.players.size == numbers.size
+
+  Tournament {
+    players: Map.of(
+      numbers.keys(),
+      number => (numbers[number], renumbered_player(tournament.player(number), numbers)),
+    ),
+  }
+}
+
+fn renumbered_player(player: Player, numbers: NewNumbers) -> Player {
+  claim is_same_player(player, numbers, result)
+
+  Player { ..player, entries: player.entries.map(entry => renumbered_entry(entry, numbers)) }
 }
 
 // A forfeit against a no-show stays a forfeit, with its points, but no longer has an opponent.
@@ -91,4 +126,31 @@ fn renumbered_entry(entry: Entry, numbers: NewNumbers) -> Entry {
   opponent = entry.opponent else return entry
   new = numbers.get(opponent) else return Entry { ..entry, opponent: none, color: :neither }
   Entry { ..entry, opponent: new }
+}
+
+proof fn renumbering_keeps_agreement(before: Tournament, numbers: NewNumbers, after: Tournament) {
+  require agrees(before), is_compact(numbers), is_renumbered(before, numbers, after)
+  require every number: Number { numbers.has(number) == attended(before, number) }
+  claim agrees(after)
+
+  prove every number, new in numbers {
+    every round: Size { agrees_at(after, new, round) }
+  } by {
+    entry_still_agrees(before, numbers, after, number, round)
+  }
+}
+
+proof fn entry_still_agrees(
+  before: Tournament,
+  numbers: NewNumbers,
+  after: Tournament,
+  number: Number,
+  round: Size,
+) {
+  require agrees(before), is_compact(numbers), is_renumbered(before, numbers, after)
+  require every other: Number { numbers.has(other) == attended(before, other) }
+  require numbers.has(number)
+  claim agrees_at(after, numbers[number], round)
+
+  prove agrees_at(before, number, round)
 }

@@ -22,32 +22,72 @@ pub fn rank(agreed: Agreed, rules: Rules) -> List<Placing> {
     any placing in result { placing.row.number == number }
   }
 
-  claim every placing in result {
-    placing.row.points == agreed.tournament.player(placing.row.number).points()
-  }
+  claim every placing in result { has_own_points(agreed.tournament, placing.row) }
+  claim ranks_follow_points(result)
 
-  claim every a in result, b in result {
-    if a.row.points > b.row.points { a.rank < b.rank }
-  }
-
-  scores = tiebreaks.score_all(agreed.tournament, rules)
-  var rows = agreed.tournament.players.map((number, player) => {
-    Row { number, points: player.points(), scores: scores[number] }
-  })
-
-  rows.sort_by(row => row.number)
-  rows.sort_with((a, b) => a.is_ahead_of(b))
+  var rows = score_rows(agreed.tournament, rules)
+  sort_rows(edit rows)
   assign_ranks(rows)
 }
 
+fn score_rows(tournament: Tournament, rules: Rules) -> List<Row> {
+  claim result.size == tournament.players.size
+  claim every number, _ in tournament.players {
+    any row in result { row.number == number }
+  }
+
+  claim every row in result { has_own_points(tournament, row) }
+
+  scores = tiebreaks.score_all(tournament, rules)
+  tournament.players.map((number, player) => Row {
+    number,
+    points: player.points(),
+    scores: scores[number],
+  })
+}
+
+spec fn has_own_points(tournament: Tournament, row: Row) -> Bool {
+  tournament.players.get(row.number) is some(player) and row.points == player.points()
+}
+
+fn sort_rows(edit rows: List<Row>) {
+  claim is_permutation(rows, old rows)
+  claim every i in 0..rows.size, j in i..rows.size { rows[i].points >= rows[j].points }
+
+  // Sorts are stable, so the last one decides first.
+  rows.sort_by(row => row.number)
+  rows.sort_with((a, b) => a.scores > b.scores)
+  rows.sort_with((a, b) => a.points > b.points)
+}
+
+// `rows` are in order, from first to last.
 fn assign_ranks(rows: [Row]) -> List<Placing> {
+  proved require every i in 0..rows.size, j in i..rows.size { rows[i].points >= rows[j].points }
+  claim result.size == rows.size
+  claim every i in 0..rows.size { result[i].row == rows[i] }
+  claim ranks_follow_points(result)
+
   var placings = List<Placing>(), rank = 1
   for index, row in rows {
+    invariant placings.size == index and rank <= max(index, 1)
+    invariant every i in 0..index { placings[i].row == rows[i] and placings[i].rank <= rank }
+    invariant every i in 0..index {
+      if rows[i].points > rows[index - 1].points { placings[i].rank < rank }
+    }
+
+    invariant ranks_follow_points(placings)
+
     if index > 0 and rows[index - 1].is_ahead_of(row) { rank = index + 1 }
     placings.push(Placing { rank, row })
   }
 
   placings
+}
+
+spec fn ranks_follow_points(placings: [Placing]) -> Bool {
+  every a in placings, b in placings {
+    if a.row.points > b.row.points { a.rank < b.rank }
+  }
 }
 
 pub fn format_standings(tournament: Tournament, placings: [Placing], chosen: [Tiebreak]) -> Text {
