@@ -1,0 +1,205 @@
+// Runs the real command on random tournaments, and compares what it writes with a plain model. The
+// model follows README.md, counts in floating-point points, and calls none of the program's code.
+import random
+import server/scenarios { run_command }
+import ./main as program
+import ./samples { names, player_line }
+
+// `opponent` is an index into the sheet.
+type Cell { opponent: Int?, color: Char, result: Char }
+
+// Each player's cell for each round.
+type Sheet { rows: List<List<Cell>>, is_swiss: Bool }
+
+const results = "10 01 == 10 01 == WL DD +- -+ --"
+
+// Players are sometimes away for good, so that some never come, and others leave early.
+fn random_sheet(seed: u64, is_swiss: Bool) -> Sheet {
+  var rng = random.new(seed)
+  player_count = 1 + rng.below(names.size)
+  round_count = 1 + rng.below(5)
+  leaves_at = List.filled_by(player_count, _ => rng.below(2 * round_count + 1))
+  var rows = List.filled(player_count, List<Cell>())
+  for round in 0..round_count {
+    var waiting = List.filled_by(player_count, index => Int(index))
+    rng.shuffle(edit waiting)
+    while waiting.pop() is some(white) {
+      if rng.below(6) > 0 and waiting.pop() is some(black) {
+        var pair = results.words().list()[rng.below(11)].char_list()
+        if round >= leaves_at[white] { pair = ['-', '+'] }
+        if round >= leaves_at[black] {
+          pair = [if round >= leaves_at[white] { '-' } else { '+' }, '-']
+        }
+
+        rows[white].push(Cell { opponent: black, color: 'w', result: pair[0] })
+        rows[black].push(Cell { opponent: white, color: 'b', result: pair[1] })
+      } else {
+        result = if round >= leaves_at[white] { 'Z' } else { "FUHZ".char_list()[rng.below(4)] }
+        rows[white].push(Cell { opponent: none, color: '-', result })
+      }
+    }
+  }
+
+  Sheet { rows, is_swiss }
+}
+
+fn Cell.is_game(self) -> Bool { @result is '1' | '=' | '0' | 'W' | 'D' | 'L' }
+
+table worth(result: Char) -> F64 {
+  '1' or 'W' or '+' or 'F' or 'U' => 1.0
+  '=' or 'D' or 'H'               => 0.5
+  else                            => 0.0
+}
+
+// `numbers` has each player's start number.
+fn rounds_text(cells: [Cell], numbers: [Int]) -> Text {
+  cells
+    .map(cell => {
+      number = if cell.opponent is some(index) { numbers[index] } else { 0 }
+      "{number.zero_pad(4)} {cell.color} {cell.result}"
+    })
+    .join("  ")
+}
+
+fn Sheet.points(self, player: Int) -> F64 { @rows[player].sum(cell => worth(cell.result)) }
+
+fn Sheet.met(self, cell: Cell) -> Int? {
+  if cell.is_game() or not @is_swiss { cell.opponent } else { none }
+}
+
+// The score that a round is counted against.
+fn Sheet.strength(self, player: Int, cell: Cell) -> F64 {
+  opponent = @met(cell) else return if @is_swiss { @points(player) } else { 0.0 }
+  var total = 0.0
+  for round, theirs in @rows[opponent] {
+    is_gone = @rows[opponent][round..].all(later => later.result is 'H' | 'Z' | '-')
+    total += if @is_swiss and is_gone and theirs.result != '-' { 0.5 } else { worth(theirs.result) }
+  }
+
+  total
+}
+
+fn Sheet.tiebreak(self, code: Str, player: Int, tied: [Int]) -> F64 {
+  cells = @rows[player]
+  strengths = cells.map(cell => @strength(player, cell)).sorted_by(strength => strength)
+  absence = cells.first_where(cell => @is_swiss and cell.result is 'H' | 'Z' | '-')
+  lowest = if absence is some(cell) { @strength(player, cell) } else { strengths[0] }
+  var after_cut = copy strengths
+  _ = after_cut.remove(strengths.find(lowest) else panic("the lowest is one of them"))
+  have_all_met = tied.all(a => tied.all(b => a == b or @rows[a].any(cell => @met(cell) == b)))
+  match code {
+    "DE" => cells
+      .filter(cell => have_all_met and tied.any(other => @met(cell) == other))
+      .sum(cell => worth(cell.result))
+    "BH" => strengths.sum()
+    "BH-C1" => after_cut.sum()
+    "BH-M1" => after_cut.sum() - (after_cut.last() else 0.0)
+    "SB" => cells.sum(cell => @strength(player, cell) * worth(cell.result))
+    "PS" =>
+      List.filled_by(cells.size, round => cells[..round + 1].sum(cell => worth(cell.result))).sum()
+    "WIN" => F64(cells.count(cell => worth(cell.result) == 1.0))
+    "WON" => F64(cells.count(cell => cell.result is '1' | 'W'))
+    "BPG" => F64(cells.count(cell => cell.is_game() and cell.color == 'b'))
+    else => panic("unknown tiebreak")
+  }
+}
+
+// Each player's points, followed by their tiebreak scores.
+fn Sheet.keys(self, codes: [Str]) -> List<List<F64>> {
+  players = List.filled_by(@rows.size, index => Int(index))
+  var keys: List<List<F64>> = players.map(player => List.filled(1, @points(player)))
+  for code in codes {
+    keys = players.map(player => {
+      keys[player] + [@tiebreak(code, player, players.filter(other => keys[other] == keys[player]))]
+    })
+  }
+
+  keys
+}
+
+// Keeps the players at these indexes.
+fn Sheet.only(self, kept: [Int]) -> Sheet {
+  rows = kept.map(player => @rows[player].map(cell => {
+    if cell.opponent is some(other) and kept.find(other) is some(index) {
+      Cell { ..cell, opponent: index }
+    } else {
+      Cell { ..cell, opponent: none, color: '-' }
+    }
+  }))
+
+  Sheet { ..self, rows }
+}
+
+test "a clean report is the model's" (seed: u64, is_swiss: Bool, removes: Bool) with scenarios {
+  var sheet = random_sheet(seed, is_swiss)
+  var kept = List.filled_by(sheet.rows.size, index => Int(index))
+  var numbers = kept.map(index => 3 * index + 2)
+  input = kept.reversed()
+    .map(index => {
+      player_line(numbers[index], names[index], rounds_text(sheet.rows[index], numbers))
+    })
+    .join("")
+
+  if removes {
+    kept.retain(player => sheet.rows[player].any(cell => cell.result is not '-' | 'Z'))
+    sheet = sheet.only(kept)
+    numbers = List.filled_by(kept.size, index => index + 1)
+  }
+
+  var codes = "DE BH BH-C1 BH-M1 SB PS WIN WON BPG".words().list(), rng = random.new(seed)
+  rng.shuffle(edit codes)
+  keys = sheet.keys(codes)
+  options = "--system {if is_swiss { "swiss" } else { "round-robin" }} -t {codes.join(",")}"
+    + if removes { " --remove-no-shows" } else { "" }
+
+  scenarios.run(program.main, autostart: false, files: [("in.trf", input)], () => {
+    run = run_command("clean in.trf {options}")
+    if kept.is_empty() {
+      expect run.exit_code == 1 and run.stdout == ""
+      return
+    }
+
+    lines = run.stdout.lines()
+    expect run.exit_code == 0 and lines.size == 2 * kept.size + 1
+    standings = lines[kept.size + 1..].map(line => line.words().list()[2..].map(word => copy word))
+    for index, key in keys {
+      rank = "{1 + keys.count(other => other > key)}"
+      name = names[kept[index]]
+      rounds = rounds_text(sheet.rows[index], numbers)
+      unranked = player_line(numbers[index], name, rounds, points: key[0].to_fixed(1))
+      expect lines[index] == "{unranked[..85]}{rank.pad_start(4)}{unranked[89..]}".trim_end()
+
+      row = standings.first_where(words => words[2] == name) else panic("{name} is missing")
+      expect row[0] == rank and row[1] == "{numbers[index]}"
+      expect row[3..].filter_map(word => word.to_float()) == key
+    }
+
+    expect standings.filter_map(words => words[0].to_int()).is_sorted()
+    expect run_command("check -", input: run.stdout).exit_code == 0
+  })
+}
+
+test "a damaged report is refused, or cleaned into one that passes" (seed: u64, byte: u8?)
+    with scenarios {
+  sheet = random_sheet(seed, true)
+  numbers = List.filled_by(sheet.rows.size, index => index + 1)
+  var input = copy "013 {"Team".pad_end(32)}   1\n".bytes, rng = random.new(seed)
+  for index, cells in sheet.rows {
+    input.extend(player_line(index + 1, names[index], rounds_text(cells, numbers)))
+  }
+
+  position = rng.below(input.size)
+  if byte is some(typed) { input[position] = typed } else { _ = input.remove(position) }
+
+  scenarios.run(program.main, autostart: false, () => {
+    scenarios.write_file("in.trf", input)
+    verdict = run_command("check in.trf").exit_code
+    cleaning = run_command("clean in.trf --remove-no-shows -o out.trf").exit_code
+    expect verdict <= 2 and cleaning <= 2 and (verdict == 2) == (cleaning == 2)
+    if cleaning == 0 {
+      expect run_command("check out.trf").exit_code == 0
+    } else {
+      expect scenarios.read_file_bytes("out.trf") is none
+    }
+  })
+}
