@@ -46,6 +46,11 @@ fn line_ending_of(text: Str) -> LineEnding {
 fn add_line(edit report: Report, line: Str, line_number: Int) {
   edit players = report.tournament.players
   if not line.starts_with(layout.player_code) {
+    // Taking this for some other kind of line would leave a player out of the standings.
+    if line.trim_start().starts_with("{layout.player_code} ") {
+      fail BadField { column: 1, message: "a player's line can't be indented" }
+    }
+
     edit others = if players.is_empty() { report.header } else { report.footer }
     others.push(OtherLine { line_number, text: line })
     return

@@ -80,4 +80,5 @@ test "every bad line is reported, including a repeated start number" {
   ]
 }
 
+expect messages_for(" {full_line}") == ["line 1, column 1: a player's line can't be indented"]
 expect messages_for("") == ["there are no player lines, which begin with 001"]
