@@ -18,3 +18,24 @@
 4. A bye or a forfeit never counts as a played game, and never turns into one.
 5. Renumbering never changes who met whom, and nobody who played or scored is removed.
 6. The director's own report is never overwritten.
+
+## Other rules
+- A column is a character. A file that isn't UTF-8 is read a byte to a column, shown as Latin-1,
+  and written back with the same bytes. A UTF-8 file that was padded by bytes is refused.
+- Lines may end in LF, CR LF or CR, and the clean report keeps the style. Letters in a color or a
+  result may be in either case.
+- Text between fields, an indented player line, a repeated start number or a malformed field makes
+  the report unreadable, and each such line is listed.
+- A line that stops early is blank in the later rounds. The tournament has as many rounds as its
+  longest line, so a bye that's entered ahead of time adds its round to the tiebreaks.
+- A repair never parts two players who name each other, and never leaves a player without an
+  opponent while another line names them. One that makes a points column add up is listed first.
+- A wrong points column fails `check`. `standings` and `clean` point it out, and use the results.
+  The rank column isn't checked, since it depends on the tiebreaks.
+- `clean` writes players in start number order, recounts the 062 and 072 lines, replaces its own
+  earlier standings, and copies the other lines. Those between players move below them.
+- `clean` refuses a score of 100 or more, which the points column can't hold.
+- A forfeit against a removed player keeps its result, as `0000 - +` or `0000 - -`.
+- `--remove-no-shows` also closes any gaps in the start numbers, and updates team (013) lines. It's
+  refused if nobody would be left. If a number would change, it's also refused for a team member
+  who isn't in the report, or for an unknown kind of line, such as XXP, that may hold start numbers.

@@ -1,3 +1,88 @@
 # trfcheck
 
-Checks a fixed-column chess tournament report, and recomputes its standings.
+Checks a chess tournament report in FIDE's fixed-column layout (TRF16). It finds the games that two
+players' lines disagree about, suggests single-field repairs, and recomputes the standings. It can
+also write a clean report, without the players who never came.
+
+## Running it
+`stet build` writes the program to tmp/main.
+
+    tmp/main check examples/submitted.trf
+    tmp/main standings examples/corrected.trf --tiebreaks DE,BH,SB
+    tmp/main clean examples/corrected.trf --remove-no-shows --out tmp/clean.trf
+
+`check` lists each conflict, and each points column that doesn't add up. The first example includes:
+
+    Round 3: #5 Silva, Rui and #7 Tan, Mei don't have opposite colors
+      line 7  #5 Silva, Rui  0007 b =
+      line 9  #7 Tan, Mei    0005 b =
+      Repair: line 7, column 117: change the color of #5 to w
+          or: line 9, column 117: change the color of #7 to w
+
+Only you know which is true, so make the repair in your editor. `standings` and `clean` refuse a
+report that still has a conflict. `clean` fills in the points and rank columns, and adds the
+standings with their tiebreak scores as `###` comment lines. Without `--out`, it prints the report.
+`check` and `standings` read standard input if the file is `-`.
+
+The exit code is 0 if all is well, 1 if the report needs correcting, 2 for a wrong command line or
+a report that can't be read, and 3 if the output couldn't be written.
+
+## A player's line
+| Columns | Field |
+|-|-|
+| 1-3 | `001` |
+| 5-8 | start number |
+| 10-79 | details, with the name in 15-47 and the rating in 49-52 |
+| 81-84, 86-89 | points and rank, which may be blank |
+| 92-95, 97, 99 | round 1's opponent (`0000` for none), color (`w`, `b` or `-`) and result |
+| 102-105, 107, 109 | round 2's, and so on |
+
+| Round | Results | What the two lines need |
+|-|-|-|
+| played game | `1` `=` `0`, or unrated `W` `D` `L` | opposite colors, and `1`/`0`, `=`/`=`, `W`/`L` or `D`/`D` |
+| forfeit | `+` `-` | `+`/`-` or `-`/`-`, with opposite colors or none. It may instead have no opponent and no color |
+| bye | `F` or `U` (1 point), `H` (½), `Z` or blank (0) | no opponent and no color |
+
+## Tiebreaks
+`--tiebreaks` takes a list in order, or `none`. The default is `BH-C1,BH,SB`, or `DE,WIN,SB` with
+`--system round-robin`. Players who are still tied share a rank.
+
+| Code | Score |
+|-|-|
+| `DE` | points against those who are tied so far, if they've all met, and otherwise 0 |
+| `BH` | Buchholz: the sum of the opponents' scores |
+| `BH-C1`, `BH-M1` | the same without the lowest, or without the lowest and the highest |
+| `SB` | Sonneborn-Berger: each opponent's score times the points won from them |
+| `PS` | the sum of the running scores after each round |
+| `WIN` | rounds worth a full point, played or not |
+| `WON`, `BPG` | played games that were won, and played games with black |
+
+In a Swiss, unplayed rounds are treated in the manner of FIDE's 2024 rules. An *absence* is a `-`,
+`H`, `Z` or blank.
+- A bye or a forfeit counts against a stand-in with the player's own final score.
+- In an opponent's score, a bye in a run of absences that lasts to the end counts as a draw.
+- Cutting the lowest takes an absence, if the player has one.
+
+In a round robin, a forfeit counts against its opponent, and a round with no opponent adds nothing.
+
+## What's proved
+These hold for every tournament, once its lines have been read.
+- A conflict is found exactly when some entry breaks the table of rounds above, and only a
+  tournament without one can be ranked or renumbered. In one without, every played game is on both
+  lines, with opposite colors, and hands out one point in all.
+- Each suggested repair changes one field and settles the entry that it's for, and every entry that
+  was in agreement still is.
+- A player's points are the exact sum of their results, in half points. Every player is ranked,
+  and more points always means a better rank.
+- Removing no-shows removes exactly the players who have only `-`, `Z` and blanks. The rest are
+  numbered from 1 in their old order. Every result stays, so a bye or a forfeit never becomes a
+  game. Every played game keeps its two players and their colors, and the lines still agree.
+
+## What's only tested
+- Reading and writing the file, the wording of messages, and renumbering team lines.
+- Tiebreak scores and the order that they give, against hand-worked cases and a plain model. They
+  haven't been compared with another program's.
+- That no repair is missed, against a search through every field.
+- That `--out` never replaces the report itself, and is written completely or not at all.
+- Size: 9,999 players and 99 rounds take about a second. With a conflict in every entry, `check`
+  takes about two seconds and 600 MB.

@@ -121,3 +121,15 @@ test "removal is refused if it would leave nobody, or a stale start number" with
       == CommandResult { exit_code: 1, stderr: "trfcheck: {message}\n" }
   })
 }
+
+const submitted: [u8] = embed "../examples/submitted.trf"
+const corrected: [u8] = embed "../examples/corrected.trf"
+
+test "the README's example reports" with scenarios {
+  scenarios.run(main, autostart: false, () => {
+    found = run_command("check -", input: submitted).stdout
+    expect found.contains("Repair: line 8, column 92: change the opponent of #6 to 0002\n")
+    expect found.contains("or: line 9, column 117: change the color of #7 to w\n")
+    expect run_command("check -", input: corrected).exit_code == 0
+  })
+}
