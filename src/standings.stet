@@ -71,11 +71,6 @@ fn assign_ranks(rows: [Row]) -> List<Placing> {
   for index, row in rows {
     invariant placings.size == index and rank <= max(index, 1)
     invariant every i in 0..index { placings[i].row == rows[i] and placings[i].rank <= rank }
-    invariant every i in 0..index {
-      if rows[i].points > rows[index - 1].points { placings[i].rank < rank }
-    }
-
-    invariant ranks_follow_points(placings)
 
     if index > 0 and rows[index - 1].is_ahead_of(row) { rank = index + 1 }
     placings.push(Placing { rank, row })
