@@ -79,7 +79,7 @@ These hold for every tournament, once its lines have been read.
   game. Every played game keeps its two players and their colors, and the lines still agree.
 
 ## What's only tested
-- Reading and writing the file, the wording of messages, and renumbering team lines.
+- Reading and writing the file, grouping and wording the conflicts, and renumbering team lines.
 - Tiebreak scores and the order that they give, against hand-worked cases and a plain model. They
   haven't been compared with another program's.
 - That no repair is missed, against a search through every field.
