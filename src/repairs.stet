@@ -1,5 +1,5 @@
 // Finds the changes to a single field that would settle a conflict.
-import ./agreement { Conflict, agrees_at, fault_at, fault_in }
+import ./agreement { Conflict, agrees_at, fault_in }
 import ./entries { Color, Entry, Number, Outcome }
 import ./tournament { Tournament }
 
@@ -34,6 +34,10 @@ pub spec fn is_applied(before: Tournament, repair: Repair, after: Tournament) ->
   }
 }
 
+spec fn name_each_other(tournament: Tournament, a: Number, b: Number, round: Size) -> Bool {
+  a != b and tournament.opponent(a, round) == b and tournament.opponent(b, round) == a
+}
+
 // Who names each player as their opponent, in each round.
 pub type Mentions { by_opponent: Map<(Number, Size), List<Number>> }
 
@@ -63,11 +67,20 @@ pub fn find_repairs(
     }
   }
 
+  // Any two players who name each other still do, whether or not the conflict is theirs.
+  claim every repair in result, after: Tournament {
+    if is_applied(tournament, repair, after) {
+      every a: Number, b: Number, round: Size {
+        if name_each_other(tournament, a, b, round) { name_each_other(after, a, b, round) }
+      }
+    }
+  }
+
   candidates(tournament, conflict, mentions).filter(repair => settles(tournament, conflict, repair))
 }
 
-// Proposes changes for `settles` to judge. None of them parts two players who name each other, or
-// leaves a player with no opponent while somebody names them.
+// Proposes changes for `settles` to judge. None of them leaves a player with no opponent while
+// somebody names them.
 fn candidates(tournament: Tournament, conflict: Conflict, mentions: Mentions) -> List<Repair> {
   Conflict { number, round, fault } = conflict
   opponent = tournament.opponent(number, round)
@@ -98,13 +111,18 @@ fn color_and_result_changes(number: Number, round: Size) -> List<Repair> {
 }
 
 fn settles(tournament: Tournament, conflict: Conflict, repair: Repair) -> Bool {
-  is_in_sound_game = tournament.opponent(repair.number, repair.round) is not none
-    and fault_at(tournament, repair.number, repair.round) is none
-
   repair.round == conflict.round
-    and not is_in_sound_game
+    and not repair.parts_a_pair(tournament)
     and is_sound_after(tournament, repair, repair.number)
     and is_sound_after(tournament, repair, conflict.number)
+}
+
+// Two lines that name each other are better evidence of who met than a third line is.
+fn Repair.parts_a_pair(self, tournament: Tournament) -> Bool {
+  @change is :opponent(_)
+    and tournament.opponent(@number, @round) is some(other)
+    and other != @number
+    and tournament.opponent(other, @round) == @number
 }
 
 fn is_sound_after(tournament: Tournament, repair: Repair, number: Number) -> Bool {

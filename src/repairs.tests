@@ -29,6 +29,13 @@ test "a sound game is never taken apart" {
   expect repairs_for(["0002 w 1", "0003 b 0", "0002 w 1"]) == []
 }
 
+test "two players who name each other aren't parted for a third, even if they disagree" {
+  tournament = tournament_of(["0002 w 1", "0001 b -", "0001 b 0"])
+  conflicts = find_conflicts(tournament)
+  expect conflicts[2].number == 3
+  expect find_repairs(tournament, conflicts[2], Mentions.among(tournament, conflicts)) == []
+}
+
 test "two wrong fields have no single repair" {
   expect repairs_for(["0002 w 1", "0001 w 1"]) == []
   expect repairs_for(["0000 - 1", "0001 b 0"]) == []
@@ -66,21 +73,27 @@ test "any one slip that makes a conflict is undone by a suggestion" {
   }
 }
 
+// The players who name each other in round 1.
+fn pairs_in(tournament: Tournament) -> Set<(Number, Number)> {
+  Set.of(tournament.players.filter_map((number, _) => {
+    other = try tournament.opponent(number, 0)
+    if number < other and tournament.opponent(other, 0) == number { (number, other) } else { none }
+  }))
+}
+
 // Tries every change to every line, and checks the whole round again after each.
 fn model_repairs(before: Tournament, faulty: Number) -> Set<Repair> {
   was_faulty = find_conflicts(before).map(conflict => conflict.number)
   named_by = before.players.keys()
     .filter(other => { other != faulty and before.opponent(other, 0) == faulty })
-  partner = named_by.first_where(other => before.opponent(faulty, 0) == other)
   var repairs = Set<Repair>()
   for number in before.players.keys() {
     for change in every_change() {
       if change == :outcome(:blank) { continue }
       repair = Repair { number, round: 0, change }
       after = with_repair(before, repair)
-      opponent = after.opponent(faulty, 0)
-      if partner is not none and opponent != partner { continue }
-      if opponent is none and not named_by.is_empty() { continue }
+      if not pairs_in(after).has_all(pairs_in(before)) { continue }
+      if after.opponent(faulty, 0) is none and not named_by.is_empty() { continue }
       if find_conflicts(after).all(left => left.number != faulty and was_faulty.has(left.number)) {
         repairs.add(repair)
       }
@@ -88,6 +101,15 @@ fn model_repairs(before: Tournament, faulty: Number) -> Set<Repair> {
   }
 
   repairs
+}
+
+fn expect_model_repairs(tournament: Tournament) {
+  conflicts = find_conflicts(tournament)
+  for conflict in conflicts {
+    found = find_repairs(tournament, conflict, Mentions.among(tournament, conflicts))
+    expect Set.of(found) == model_repairs(tournament, conflict.number)
+    expect Set.of(found).size == found.size
+  }
 }
 
 type SampleNumber = Int where 1 <= it <= 5
@@ -98,11 +120,14 @@ test "the suggestions are those of a search through every field" (slips: [(Sampl
   for (number, choice) in slips {
     change = changes[Int(choice) % changes.size]
     tournament = with_repair(tournament, Repair { number, round: 0, change })
-    conflicts = find_conflicts(tournament)
-    for conflict in conflicts {
-      found = find_repairs(tournament, conflict, Mentions.among(tournament, conflicts))
-      expect Set.of(found) == model_repairs(tournament, conflict.number)
-      expect Set.of(found).size == found.size
-    }
+    expect_model_repairs(tournament)
   }
+}
+
+// Three drawn slips seldom leave two players who disagree, and a third who names one of them.
+test "they're also the search's when a third line names either of two players" {
+  first = "0002 {each("w 1", "w +", "- +")}"
+  second = "0001 {each("b 0", "w 0", "b -", "- -")}"
+  third = "{each("0001", "0002")} {each("b 0", "w 1", "b -", "- -")}"
+  expect_model_repairs(tournament_of([first, second, third]))
 }
