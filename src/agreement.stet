@@ -120,16 +120,20 @@ pub fn fault_at(tournament: Tournament, number: Number, round: Size) -> Fault? {
 
 pub data Conflict { round: Size, number: Number, fault: Fault }
 
+pub spec fn lists_every_fault(conflicts: [Conflict], tournament: Tournament) -> Bool {
+  every number, player in tournament.players {
+    every round in 0..player.entries.size {
+      agrees_at(tournament, number, round)
+        or any conflict in conflicts { conflict.number == number and conflict.round == round }
+    }
+  }
+}
+
 // Lists each entry that has a fault, by round and then by start number.
 pub fn find_conflicts(tournament: Tournament) -> List<Conflict> {
   claim result.is_empty() == agrees(tournament)
   claim every conflict in result { not agrees_at(tournament, conflict.number, conflict.round) }
-  claim every number, player in tournament.players {
-    every round in 0..player.entries.size {
-      agrees_at(tournament, number, round)
-        or any conflict in result { conflict.number == number and conflict.round == round }
-    }
-  }
+  claim lists_every_fault(result, tournament)
 
   var conflicts = List<Conflict>()
   for number, player in tournament.players {

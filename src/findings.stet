@@ -1,7 +1,7 @@
 // Puts what's wrong with a report into words.
 import printf
 import unicode
-import ./agreement { Conflict }
+import ./agreement { Conflict, lists_every_fault }
 import ./entries { Number, opponent_text, points_text }
 import ./layout { Field }
 import ./repairs { Mentions, Repair }
@@ -33,6 +33,8 @@ pub fn wrong_totals(tournament: Tournament) -> List<Text> {
 }
 
 fn describe_all(tournament: Tournament, conflicts: [Conflict], totals: [Text]) -> Text {
+  proved require lists_every_fault(conflicts, tournament)
+
   var paragraphs = group_conflicts(tournament, conflicts).map(group => describe(tournament, group))
   summary = "{paragraphs.size.with_noun("conflict", "conflicts")} and "
     + "{totals.size.with_noun("wrong total", "wrong totals")} in "
@@ -48,6 +50,8 @@ type Group { conflicts: List<Conflict>, repairs: List<Repair> }
 
 // A mistyped opponent puts a fault on both players' lines, and this brings the two together.
 fn group_conflicts(tournament: Tournament, conflicts: [Conflict]) -> List<Group> {
+  proved require lists_every_fault(conflicts, tournament)
+
   mentions = Mentions.among(tournament, conflicts)
   var groups = List<Group>(), positions = Map<List<Repair>, Size>()
   for conflict in conflicts {

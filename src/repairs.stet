@@ -1,5 +1,5 @@
 // Finds the changes to a single field that would settle a conflict.
-import ./agreement { Conflict, agrees_at, fault_in }
+import ./agreement { Conflict, agrees_at, fault_in, lists_every_fault }
 import ./entries { Color, Entry, Number, Outcome }
 import ./tournament { Tournament }
 
@@ -38,13 +38,42 @@ spec fn name_each_other(tournament: Tournament, a: Number, b: Number, round: Siz
   a != b and tournament.opponent(a, round) == b and tournament.opponent(b, round) == a
 }
 
+spec fn is_stranded(tournament: Tournament, number: Number, round: Size) -> Bool {
+  tournament.opponent(number, round) is none
+    and any other: Number { tournament.opponent(other, round) == number }
+}
+
 // Who names each player as their opponent, in each round.
 pub type Mentions { by_opponent: Map<(Number, Size), List<Number>> }
 
+fn Mentions.of(self, number: Number, round: Size) -> [Number] {
+  @by_opponent.get((number, round)) else []
+}
+
+// Every player that another's faulty entry names has a mention in that round.
+pub spec fn Mentions.cover(self, tournament: Tournament) -> Bool {
+  every number: Number, round: Size {
+    if not agrees_at(tournament, number, round)
+        and tournament.opponent(number, round) is some(named)
+        and named != number {
+      not @of(named, round).is_empty()
+    }
+  }
+}
+
 // Only a faulty entry matters here, since the two sides of a sound game are never repaired.
 pub fn Mentions.among(tournament: Tournament, conflicts: [Conflict]) -> Mentions {
+  proved require lists_every_fault(conflicts, tournament)
+  claim result.cover(tournament)
+
   var by_opponent = Map<(Number, Size), List<Number>>()
-  for conflict in conflicts {
+  for index, conflict in conflicts {
+    invariant every done in conflicts[..index] {
+      if tournament.opponent(done.number, done.round) is some(named) and named != done.number {
+        by_opponent.get((named, done.round)) is some(numbers) and numbers.size > 0
+      }
+    }
+
     opponent = tournament.opponent(conflict.number, conflict.round) else continue
     if opponent == conflict.number { continue }
     by_opponent.get_or_insert((opponent, conflict.round), []).push(conflict.number)
@@ -58,6 +87,8 @@ pub fn find_repairs(
   conflict: Conflict,
   mentions: Mentions,
 ) -> List<Repair> {
+  proved require mentions.cover(tournament)
+
   // Each repair settles the conflict, and every entry that agreed before it still does.
   claim every repair in result, after: Tournament {
     if is_applied(tournament, repair, after) {
@@ -76,11 +107,19 @@ pub fn find_repairs(
     }
   }
 
-  candidates(tournament, conflict, mentions).filter(repair => settles(tournament, conflict, repair))
+  // The repaired line and the conflict's are left without an opponent only if nobody names them.
+  claim every repair in result, after: Tournament {
+    if is_applied(tournament, repair, after) {
+      not is_stranded(after, repair.number, repair.round)
+        and not is_stranded(after, conflict.number, conflict.round)
+    }
+  }
+
+  candidates(tournament, conflict, mentions)
+    .filter(repair => settles(tournament, conflict, repair, mentions))
 }
 
-// Proposes changes for `settles` to judge. None of them leaves a player with no opponent while
-// somebody names them.
+// Proposes the changes that could settle a conflict, for `find_repairs` to judge.
 fn candidates(tournament: Tournament, conflict: Conflict, mentions: Mentions) -> List<Repair> {
   Conflict { number, round, fault } = conflict
   opponent = tournament.opponent(number, round)
@@ -88,7 +127,7 @@ fn candidates(tournament: Tournament, conflict: Conflict, mentions: Mentions) ->
     return color_and_result_changes(number, round) + color_and_result_changes(other, round)
   }
 
-  named_by = mentions.by_opponent.get((number, round)) else []
+  named_by = mentions.of(number, round)
   var repairs = named_by.map(other => Repair { number, round, change: :opponent(other) })
   if opponent is some(other) {
     repairs.push(Repair { number: other, round, change: :opponent(number) })
@@ -110,11 +149,11 @@ fn color_and_result_changes(number: Number, round: Size) -> List<Repair> {
       .map(outcome => Repair { number, round, change: :outcome(outcome) })
 }
 
-fn settles(tournament: Tournament, conflict: Conflict, repair: Repair) -> Bool {
+fn settles(tournament: Tournament, conflict: Conflict, repair: Repair, mentions: Mentions) -> Bool {
   repair.round == conflict.round
     and not repair.parts_a_pair(tournament)
-    and is_sound_after(tournament, repair, repair.number)
-    and is_sound_after(tournament, repair, conflict.number)
+    and is_sound_after(tournament, repair, repair.number, mentions)
+    and is_sound_after(tournament, repair, conflict.number, mentions)
 }
 
 // Two lines that name each other are better evidence of who met than a third line is.
@@ -125,9 +164,15 @@ fn Repair.parts_a_pair(self, tournament: Tournament) -> Bool {
     and tournament.opponent(other, @round) == @number
 }
 
-fn is_sound_after(tournament: Tournament, repair: Repair, number: Number) -> Bool {
+fn is_sound_after(
+  tournament: Tournament,
+  repair: Repair,
+  number: Number,
+  mentions: Mentions,
+) -> Bool {
   entry = entry_after(tournament, repair, number) else return false
   fault_in(number, entry, other => entry_after(tournament, repair, other)) is none
+    and (entry.opponent is not none or mentions.of(number, repair.round).is_empty())
 }
 
 fn entry_after(tournament: Tournament, repair: Repair, number: Number) -> Entry? {
