@@ -4,46 +4,25 @@ import random
 import server/scenarios { run_command }
 import ./main as program
 import ./samples { names, player_line }
+import ./sheets { Cell, Rows, blank_cell, random_rows, rounds_text }
 
-// `opponent` is an index into the sheet.
-type Cell { opponent: Int?, color: Char, result: Char }
+type Sheet { rows: Rows, is_swiss: Bool }
 
-// Each player's cell for each round.
-type Sheet { rows: List<List<Cell>>, is_swiss: Bool }
-
-const results = "10 01 == 10 01 == WL DD +- -+ --"
-
-// Players are sometimes away for good, so that some never come, and others leave early.
-fn random_sheet(seed: u64, is_swiss: Bool) -> Sheet {
-  var rng = random.new(seed)
-  player_count = 1 + rng.below(names.size)
-  round_count = 1 + rng.below(5)
-  leaves_at = List.filled_by(player_count, _ => rng.below(2 * round_count + 1))
-  var rows = List.filled(player_count, List<Cell>())
-  for round in 0..round_count {
-    var waiting = List.filled_by(player_count, index => Int(index))
-    rng.shuffle(edit waiting)
-    while waiting.pop() is some(white) {
-      if rng.below(6) > 0 and waiting.pop() is some(black) {
-        var pair = results.words().list()[rng.below(11)].char_list()
-        if round >= leaves_at[white] { pair = ['-', '+'] }
-        if round >= leaves_at[black] {
-          pair = [if round >= leaves_at[white] { '-' } else { '+' }, '-']
-        }
-
-        rows[white].push(Cell { opponent: black, color: 'w', result: pair[0] })
-        rows[black].push(Cell { opponent: white, color: 'b', result: pair[1] })
-      } else {
-        result = if round >= leaves_at[white] { 'Z' } else { "FUHZ".char_list()[rng.below(4)] }
-        rows[white].push(Cell { opponent: none, color: '-', result })
-      }
+// The tournament has as many rounds as its longest line.
+fn Sheet.new(take rows: Rows, is_swiss: Bool) -> Sheet {
+  var round_count = 0
+  for cells in rows {
+    if cells.find_last_where(cell => cell != blank_cell) is some(last) {
+      round_count = max(round_count, last + 1)
     }
   }
 
-  Sheet { rows, is_swiss }
+  Sheet { rows: rows.map(cells => copy cells[..round_count]), is_swiss }
 }
 
-fn Cell.is_game(self) -> Bool { @result is '1' | '=' | '0' | 'W' | 'D' | 'L' }
+fn is_game(cell: Cell) -> Bool { cell.result is '1' | '=' | '0' | 'W' | 'D' | 'L' }
+
+fn is_absence(cell: Cell) -> Bool { cell.result is 'H' | 'Z' | '-' | ' ' }
 
 table worth(result: Char) -> F64 {
   '1' or 'W' or '+' or 'F' or 'U' => 1.0
@@ -51,20 +30,10 @@ table worth(result: Char) -> F64 {
   else                            => 0.0
 }
 
-// `numbers` has each player's start number.
-fn rounds_text(cells: [Cell], numbers: [Int]) -> Text {
-  cells
-    .map(cell => {
-      number = if cell.opponent is some(index) { numbers[index] } else { 0 }
-      "{number.zero_pad(4)} {cell.color} {cell.result}"
-    })
-    .join("  ")
-}
-
 fn Sheet.points(self, player: Int) -> F64 { @rows[player].sum(cell => worth(cell.result)) }
 
 fn Sheet.met(self, cell: Cell) -> Int? {
-  if cell.is_game() or not @is_swiss { cell.opponent } else { none }
+  if is_game(cell) or not @is_swiss { cell.opponent } else { none }
 }
 
 // The score that a round is counted against.
@@ -72,7 +41,7 @@ fn Sheet.strength(self, player: Int, cell: Cell) -> F64 {
   opponent = @met(cell) else return if @is_swiss { @points(player) } else { 0.0 }
   var total = 0.0
   for round, theirs in @rows[opponent] {
-    is_gone = @rows[opponent][round..].all(later => later.result is 'H' | 'Z' | '-')
+    is_gone = @rows[opponent][round..].all(is_absence)
     total += if @is_swiss and is_gone and theirs.result != '-' { 0.5 } else { worth(theirs.result) }
   }
 
@@ -81,8 +50,10 @@ fn Sheet.strength(self, player: Int, cell: Cell) -> F64 {
 
 fn Sheet.tiebreak(self, code: Str, player: Int, tied: [Int]) -> F64 {
   cells = @rows[player]
+  if cells.is_empty() { return 0.0 }
+
   strengths = cells.map(cell => @strength(player, cell)).sorted_by(strength => strength)
-  absence = cells.first_where(cell => @is_swiss and cell.result is 'H' | 'Z' | '-')
+  absence = cells.first_where(cell => @is_swiss and is_absence(cell))
   lowest = if absence is some(cell) { @strength(player, cell) } else { strengths[0] }
   var after_cut = copy strengths
   _ = after_cut.remove(strengths.find(lowest) else panic("the lowest is one of them"))
@@ -99,7 +70,7 @@ fn Sheet.tiebreak(self, code: Str, player: Int, tied: [Int]) -> F64 {
       List.filled_by(cells.size, round => cells[..round + 1].sum(cell => worth(cell.result))).sum()
     "WIN" => F64(cells.count(cell => worth(cell.result) == 1.0))
     "WON" => F64(cells.count(cell => cell.result is '1' | 'W'))
-    "BPG" => F64(cells.count(cell => cell.is_game() and cell.color == 'b'))
+    "BPG" => F64(cells.count(cell => is_game(cell) and cell.color == 'b'))
     else => panic("unknown tiebreak")
   }
 }
@@ -127,33 +98,35 @@ fn Sheet.only(self, kept: [Int]) -> Sheet {
     }
   }))
 
-  Sheet { ..self, rows }
+  Sheet(rows, @is_swiss)
 }
 
 test "a clean report is the model's" (seed: u64, is_swiss: Bool, removes: Bool) with scenarios {
-  var sheet = random_sheet(seed, is_swiss)
-  var kept = List.filled_by(sheet.rows.size, index => Int(index))
+  var rng = random.new(seed)
+  rows = random_rows(edit rng)
+  var sheet = Sheet(rows, is_swiss)
+  var kept = List.filled_by(rows.size, index => Int(index))
   var numbers = kept.map(index => 3 * index + 2)
   input = kept.reversed()
     .map(index => {
-      player_line(numbers[index], names[index], rounds_text(sheet.rows[index], numbers))
+      blank = if rng.below(3) == 0 { "0000 -  " } else { "        " }
+      player_line(numbers[index], names[index], rounds_text(rows[index], numbers, blank))
     })
     .join("")
 
   if removes {
-    kept.retain(player => sheet.rows[player].any(cell => cell.result is not '-' | 'Z'))
+    kept.retain(player => sheet.rows[player].any(cell => cell.result is not '-' | 'Z' | ' '))
     sheet = sheet.only(kept)
     numbers = List.filled_by(kept.size, index => index + 1)
   }
 
-  var codes = "DE BH BH-C1 BH-M1 SB PS WIN WON BPG".words().list(), rng = random.new(seed)
+  var codes = "DE BH BH-C1 BH-M1 SB PS WIN WON BPG".words().list()
   rng.shuffle(edit codes)
   keys = sheet.keys(codes)
-  options = "--system {if is_swiss { "swiss" } else { "round-robin" }} -t {codes.join(",")}"
-    + if removes { " --remove-no-shows" } else { "" }
+  rules = "--system {if is_swiss { "swiss" } else { "round-robin" }} -t {codes.join(",")}"
 
   scenarios.run(program.main, autostart: false, files: [("in.trf", input)], () => {
-    run = run_command("clean in.trf {options}")
+    run = run_command("clean in.trf {rules}{if removes { " --remove-no-shows" } else { "" }}")
     if kept.is_empty() {
       expect run.exit_code == 1 and run.stdout == ""
       return
@@ -166,7 +139,8 @@ test "a clean report is the model's" (seed: u64, is_swiss: Bool, removes: Bool) 
       rank = "{1 + keys.count(other => other > key)}"
       name = names[kept[index]]
       rounds = rounds_text(sheet.rows[index], numbers)
-      unranked = player_line(numbers[index], name, rounds, points: key[0].to_fixed(1))
+      unranked =
+        player_line(numbers[index], name, rounds, points: key[0].to_fixed(1)).trim_end().pad_end(89)
       expect lines[index] == "{unranked[..85]}{rank.pad_start(4)}{unranked[89..]}".trim_end()
 
       row = standings.first_where(words => words[2] == name) else panic("{name} is missing")
@@ -176,15 +150,22 @@ test "a clean report is the model's" (seed: u64, is_swiss: Bool, removes: Bool) 
 
     expect standings.filter_map(words => words[0].to_int()).is_sorted()
     expect run_command("check -", input: run.stdout).exit_code == 0
+
+    // The standings command prints the same table.
+    expect run_command(
+      "standings - {rules}",
+      input: if removes { run.stdout } else { input },
+    ).stdout.lines() == lines[kept.size..].map(line => line.trim_prefix("### | "))
   })
 }
 
 test "a damaged report is refused, or cleaned into one that passes" (seed: u64, byte: u8?)
     with scenarios {
-  sheet = random_sheet(seed, true)
-  numbers = List.filled_by(sheet.rows.size, index => index + 1)
-  var input = copy "013 {"Team".pad_end(32)}   1\n".bytes, rng = random.new(seed)
-  for index, cells in sheet.rows {
+  var rng = random.new(seed)
+  rows = random_rows(edit rng)
+  numbers = List.filled_by(rows.size, index => index + 1)
+  var input = copy "013 {"Team".pad_end(32)}   1\n".bytes
+  for index, cells in rows {
     input.extend(player_line(index + 1, names[index], rounds_text(cells, numbers)))
   }
 

@@ -91,6 +91,12 @@ fn games_won(player: Player) -> Int {
 }
 
 fn games_as_black(player: Player) -> Int {
+  // A forfeit may have a color, but it doesn't count.
+  claim result == player.entries.count(
+    entry => entry.color == :black
+      and entry.outcome is :win | :draw | :loss | :unrated_win | :unrated_draw | :unrated_loss
+  )
+
   player.entries.count(entry => entry.is_played() and entry.color == :black)
 }
 
