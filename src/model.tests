@@ -4,7 +4,7 @@ import random
 import server/scenarios { run_command }
 import ./main as program
 import ./samples { names, player_line }
-import ./sheets { Cell, Rows, blank_cell, random_rows, rounds_text }
+import ./sheets { Cell, Rows, blank_cell, random_rows, rounds_text, worth }
 
 type Sheet { rows: Rows, is_swiss: Bool }
 
@@ -23,12 +23,6 @@ fn Sheet.new(take rows: Rows, is_swiss: Bool) -> Sheet {
 fn is_game(cell: Cell) -> Bool { cell.result is '1' | '=' | '0' | 'W' | 'D' | 'L' }
 
 fn is_absence(cell: Cell) -> Bool { cell.result is 'H' | 'Z' | '-' | ' ' }
-
-table worth(result: Char) -> F64 {
-  '1' or 'W' or '+' or 'F' or 'U' => 1.0
-  '=' or 'D' or 'H'               => 0.5
-  else                            => 0.0
-}
 
 fn Sheet.points(self, player: Int) -> F64 { @rows[player].sum(cell => worth(cell.result)) }
 

@@ -7,6 +7,12 @@ pub data Cell { opponent: Int?, color: Char, result: Char }
 
 pub const blank_cell = Cell { opponent: none, color: '-', result: ' ' }
 
+pub table worth(result: Char) -> F64 {
+  '1' or 'W' or '+' or 'F' or 'U' => 1.0
+  '=' or 'D' or 'H'               => 0.5
+  else                            => 0.0
+}
+
 // Each player's cell for each round.
 pub type Rows = List<List<Cell>>
 
