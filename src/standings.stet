@@ -2,7 +2,7 @@
 import unicode { Align }
 import ./agreement { Agreed }
 import ./entries { HalfPoints, Number, points_text }
-import ./tiebreaks { Rules, Tiebreak }
+import ./tiebreaks { Rules, Tiebreak, are_scores_of }
 import ./tournament { Tournament }
 
 // `scores` has one for each tiebreak.
@@ -16,13 +16,13 @@ fn Row.is_ahead_of(self, other: Row) -> Bool {
 
 // Lists the players from first to last. Those who are still tied share a rank.
 pub fn rank(agreed: Agreed, rules: Rules) -> List<Placing> {
-  // Everyone is listed, with the points of their own line, and more points means a better rank.
+  // Everyone is listed, with their own line's scores, and more points means a better rank.
   claim result.size == agreed.tournament.players.size
   claim every number, _ in agreed.tournament.players {
     any placing in result { placing.row.number == number }
   }
 
-  claim every placing in result { has_own_points(agreed.tournament, placing.row) }
+  claim every placing in result { is_own_row(agreed.tournament, rules, placing.row) }
   claim ranks_follow_points(result)
 
   var rows = score_rows(agreed.tournament, rules)
@@ -36,7 +36,7 @@ fn score_rows(tournament: Tournament, rules: Rules) -> List<Row> {
     any row in result { row.number == number }
   }
 
-  claim every row in result { has_own_points(tournament, row) }
+  claim every row in result { is_own_row(tournament, rules, row) }
 
   scores = tiebreaks.score_all(tournament, rules)
   tournament.players.map((number, player) => Row {
@@ -46,8 +46,10 @@ fn score_rows(tournament: Tournament, rules: Rules) -> List<Row> {
   })
 }
 
-spec fn has_own_points(tournament: Tournament, row: Row) -> Bool {
-  tournament.players.get(row.number) is some(player) and row.points == player.points()
+spec fn is_own_row(tournament: Tournament, rules: Rules, row: Row) -> Bool {
+  tournament.players.get(row.number) is some(player)
+    and row.points == player.points()
+    and are_scores_of(player, rules.tiebreaks, row.scores)
 }
 
 fn sort_rows(edit rows: List<Row>) {

@@ -46,58 +46,90 @@ pub fn usual_for(system: System) -> List<Tiebreak> {
 
 pub data Rules { system: System, tiebreaks: List<Tiebreak> }
 
+// `scores` has one for each chosen tiebreak, in order. Of those, the counts of rounds are right.
+pub spec fn are_scores_of(player: Player, chosen: [Tiebreak], scores: [Int]) -> Bool {
+  scores.size == chosen.size
+    and every i in 0..chosen.size { is_right_count(player, chosen[i], scores[i]) }
+}
+
+// Byes and forfeits can add to WIN, but not to WON or BPG, though a forfeit may have a color.
+spec fn is_right_count(player: Player, tiebreak: Tiebreak, score: Int) -> Bool {
+  match tiebreak {
+    :wins => score == player.entries.count(
+      entry => entry.outcome is :win | :unrated_win | :forfeit_win | :full_bye | :pairing_bye
+    )
+    :games_won => score == player.entries.count(entry => entry.outcome is :win | :unrated_win)
+    :games_as_black => score == player.entries.count(
+      entry => entry.color == :black
+        and entry.outcome is :win | :draw | :loss | :unrated_win | :unrated_draw | :unrated_loss
+    )
+    else => true
+  }
+}
+
 // Returns each player's score on each tiebreak.
 pub fn score_all(tournament: Tournament, rules: Rules) -> Map<Number, List<Int>> {
+  claim every number, player in tournament.players {
+    result.get(number) is some(scores) and are_scores_of(player, rules.tiebreaks, scores)
+  }
+
   opposition = Opposition.of(tournament, rules.system)
   numbers = tournament.players.keys()
   var scores = Map.of(numbers, number => (number, List<Int>()))
-  for tiebreak in rules.tiebreaks {
-    ties = numbers.group_by(number => (tournament.player(number).points(), copy scores[number]))
-    for _, tied in ties {
-      for index, score in tiebreak.scores(tournament, opposition, tied) {
-        scores[tied[index]].push(score)
-      }
+  for index, tiebreak in rules.tiebreaks {
+    invariant every number, player in tournament.players {
+      scores.get(number) is some(so_far) and are_scores_of(player, rules.tiebreaks[..index], so_far)
     }
+
+    direct = if tiebreak is :direct_encounter {
+      direct_scores(tournament, opposition, scores)
+    } else {
+      Map()
+    }
+
+    scores = Map.of(numbers, number => {
+      (
+        number,
+        scores[number]
+          + [tiebreak.score(tournament.player(number), opposition, direct.get(number))],
+      )
+    })
   }
 
   scores
 }
 
-// Scores the players who are level on points and on every earlier tiebreak.
-fn Tiebreak.scores(
-  self,
+// Direct encounter is among the players who are level on points and on every earlier tiebreak.
+fn direct_scores(
   tournament: Tournament,
   opposition: Opposition,
-  tied: [Number],
-) -> List<Int> {
-  players = tied.map(number => tournament.player(number))
-  match self {
-    :direct_encounter => opposition.direct_encounters(tied)
-    :buchholz => players.map(player => opposition.buchholz(player, :nothing))
-    :buchholz_cut_1 => players.map(player => opposition.buchholz(player, :lowest))
-    :buchholz_median => players.map(player => opposition.buchholz(player, :lowest_and_highest))
-    :sonneborn_berger => players.map(player => opposition.sonneborn_berger(player))
-    :progressive => players.map(player => progressive_score(player, opposition.round_count))
-    :wins => players.map(player => player.entries.count(entry => entry.outcome.half_points == 2))
-    :games_won => players.map(games_won)
-    :games_as_black => players.map(games_as_black)
+  earlier: Map<Number, List<Int>>,
+) -> Map<Number, HalfPoints> {
+  ties =
+    earlier.keys().group_by(number => (tournament.player(number).points(), copy earlier[number]))
+  var scores = Map<Number, HalfPoints>()
+  for _, tied in ties {
+    for index, score in opposition.direct_encounters(tied) { scores[tied[index]] = score }
   }
+
+  scores
 }
 
-fn games_won(player: Player) -> Int {
-  claim result == player.entries.count(entry => entry.outcome is :win | :unrated_win)
+fn Tiebreak.score(self, player: Player, opposition: Opposition, direct: HalfPoints?) -> Int {
+  claim is_right_count(player, self, result)
 
-  player.entries.count(entry => entry.is_played() and entry.outcome.half_points == 2)
-}
-
-fn games_as_black(player: Player) -> Int {
-  // A forfeit may have a color, but it doesn't count.
-  claim result == player.entries.count(
-    entry => entry.color == :black
-      and entry.outcome is :win | :draw | :loss | :unrated_win | :unrated_draw | :unrated_loss
-  )
-
-  player.entries.count(entry => entry.is_played() and entry.color == :black)
+  match self {
+    :direct_encounter => direct else panic("every player is in one tie")
+    :buchholz => opposition.buchholz(player, :nothing)
+    :buchholz_cut_1 => opposition.buchholz(player, :lowest)
+    :buchholz_median => opposition.buchholz(player, :lowest_and_highest)
+    :sonneborn_berger => opposition.sonneborn_berger(player)
+    :progressive => progressive_score(player, opposition.round_count)
+    :wins => player.entries.count(entry => entry.outcome.half_points == 2)
+    :games_won =>
+      player.entries.count(entry => entry.is_played() and entry.outcome.half_points == 2)
+    :games_as_black => player.entries.count(entry => entry.is_played() and entry.color == :black)
+  }
 }
 
 // The sum of the player's running scores after each round.
