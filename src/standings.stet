@@ -10,7 +10,19 @@ pub data Row { number: Number, points: HalfPoints, scores: List<Int> }
 
 pub data Placing { rank: Int, row: Row }
 
+// The rule, as the claims state it: points decide, and then the first tiebreak that differs.
+spec fn beats(a: Row, b: Row) -> Bool {
+  a.points > b.points
+    or (a.points == b.points and any i in 0..min(a.scores.size, b.scores.size) {
+      a.scores[i] > b.scores[i] and every earlier in 0..i { a.scores[earlier] == b.scores[earlier] }
+    })
+}
+
+spec fn are_level(a: Row, b: Row) -> Bool { a.points == b.points and a.scores == b.scores }
+
 fn Row.is_ahead_of(self, other: Row) -> Bool {
+  claim if @scores.size == other.scores.size { result == beats(self, other) }
+
   @points > other.points or (@points == other.points and @scores > other.scores)
 }
 
@@ -24,6 +36,8 @@ pub fn rank(agreed: Agreed, rules: Rules) -> List<Placing> {
 
   claim every placing in result { is_own_row(agreed.tournament, rules, placing.row) }
   claim ranks_follow_points(result)
+  claim ranks_follow_tiebreaks(result)
+  claim ranks_are_positions(result)
 
   var rows = score_rows(agreed.tournament, rules)
   sort_rows(edit rows)
@@ -52,33 +66,77 @@ spec fn is_own_row(tournament: Tournament, rules: Rules, row: Row) -> Bool {
     and are_scores_of(player, rules.tiebreaks, row.scores)
 }
 
-fn sort_rows(edit rows: List<Row>) {
-  claim is_permutation(rows, old rows)
-  claim every i in 0..rows.size, j in i..rows.size { rows[i].points >= rows[j].points }
-
-  // Sorts are stable, so the last one decides first.
-  rows.sort_by(row => row.number)
-  rows.sort_with((a, b) => a.scores > b.scores)
-  rows.sort_with((a, b) => a.points > b.points)
+spec fn are_comparable(rows: [Row]) -> Bool {
+  every a in rows, b in rows { a.scores.size == b.scores.size }
 }
 
-// `rows` are in order, from first to last.
+spec fn are_in_order(rows: [Row]) -> Bool {
+  every i in 0..rows.size, j in i..rows.size { not beats(rows[j], rows[i]) }
+}
+
+fn sort_rows(edit rows: List<Row>) {
+  proved require are_comparable(rows)
+  claim is_permutation(rows, old rows)
+  claim are_in_order(rows)
+
+  // Sorts are stable, so those who are level stay in start number order.
+  rows.sort_by(row => row.number)
+  prove every a in rows, b in rows, c in rows {
+    not (beats(a, b) and beats(b, a)) and if beats(a, c) { beats(a, b) or beats(b, c) }
+  } by {
+    beating_is_an_order(a, b, c)
+  }
+
+  rows.sort_with((a, b) => a.is_ahead_of(b))
+}
+
+proof fn beating_is_an_order(a: Row, b: Row, c: Row) {
+  require a.scores.size == b.scores.size == c.scores.size
+  claim not (beats(a, b) and beats(b, a))
+  claim if beats(a, c) { beats(a, b) or beats(b, c) }
+}
+
 fn assign_ranks(rows: [Row]) -> List<Placing> {
-  proved require every i in 0..rows.size, j in i..rows.size { rows[i].points >= rows[j].points }
+  proved require are_comparable(rows) and are_in_order(rows)
   claim result.size == rows.size
   claim every i in 0..rows.size { result[i].row == rows[i] }
   claim ranks_follow_points(result)
+  claim ranks_follow_tiebreaks(result)
+  claim ranks_are_positions(result)
 
   var placings = List<Placing>(), rank = 1
   for index, row in rows {
-    invariant placings.size == index and rank <= max(index, 1)
+    invariant placings.size == index and 1 <= rank <= max(index, 1)
     invariant every i in 0..index { placings[i].row == rows[i] and placings[i].rank <= rank }
+    invariant if index > 0 { placings[index - 1].rank == rank }
+    invariant ranks_are_positions(placings)
+    invariant every i in 0..index, j in i..index {
+      if are_level(rows[i], rows[j]) {
+        placings[i].rank == placings[j].rank
+      } else {
+        placings[i].rank < placings[j].rank
+      }
+    }
 
     if index > 0 and rows[index - 1].is_ahead_of(row) { rank = index + 1 }
     placings.push(Placing { rank, row })
   }
 
   placings
+}
+
+// Only those who are level on points and on every tiebreak share a rank.
+spec fn ranks_follow_tiebreaks(placings: [Placing]) -> Bool {
+  every a in placings, b in placings {
+    (a.rank < b.rank) == beats(a.row, b.row) and (a.rank == b.rank) == are_level(a.row, b.row)
+  }
+}
+
+// A rank is the player's position in the list, unless it's shared with the player above.
+spec fn ranks_are_positions(placings: [Placing]) -> Bool {
+  every i, placing in placings {
+    placing.rank == i + 1 or (i > 0 and placing.rank == placings[i - 1].rank)
+  }
 }
 
 spec fn ranks_follow_points(placings: [Placing]) -> Bool {
