@@ -7,7 +7,7 @@ import ./no_shows
 import ./opposition { System }
 import ./other_lines
 import ./reader
-import ./report { Report }
+import ./report { Frame, Report }
 import ./standings
 import ./tiebreaks { Rules, Tiebreak }
 import ./tournament { Tournament }
@@ -81,18 +81,17 @@ fn check(report: Report) -> Status {
 
 fn print_standings(file: cli.FileOrDash, rules: Rules) -> Status {
   agreed = accept(load(file.path()).tournament)
-  placings = standings.rank(agreed, rules)
-  print(standings.format_standings(agreed.tournament, placings, rules.tiebreaks))
+  print(standings.rank(agreed, rules).text())
   :ok
 }
 
 fn clean(file: cli.File, cleaning: Cleaning) -> Status {
   rules = Ranking { system: cleaning.system, tiebreaks: cleaning.tiebreaks }.rules()
-  var report = load(file.path())
-  var agreed = accept(report.tournament)
-  if cleaning.remove_no_shows { agreed = remove_no_shows(edit report, agreed) }
+  report = load(file.path())
+  var frame = report.frame, agreed = accept(report.tournament)
+  if cleaning.remove_no_shows { agreed = remove_no_shows(edit frame, agreed) }
 
-  contents = writer.write_report(report, standings.rank(agreed, rules), rules.tiebreaks) catch e {
+  contents = writer.write_report(frame, standings.rank(agreed, rules)) catch e {
     fail stop(:faulty, "line {e.line_number}: the points column can't hold 100 points or more")
   }
 
@@ -105,8 +104,8 @@ fn clean(file: cli.File, cleaning: Cleaning) -> Status {
   :ok
 }
 
-// Returns the tournament that's left, which is also put in the report.
-fn remove_no_shows(edit report: Report, agreed: Agreed) -> Agreed {
+// Returns the tournament that's left, and renumbers the other lines to match.
+fn remove_no_shows(edit frame: Frame, agreed: Agreed) -> Agreed {
   before = agreed.tournament
   removal = no_shows.remove_no_shows(agreed)
   numbers = removal.new_numbers
@@ -114,11 +113,10 @@ fn remove_no_shows(edit report: Report, agreed: Agreed) -> Agreed {
     fail stop(:faulty, "nobody has played or scored, so nobody would be left")
   }
 
-  report = Report {
-    ..report,
-    header: other_lines.renumber(report.header, before, numbers),
-    tournament: removal.agreed.tournament,
-    footer: other_lines.renumber(report.footer, before, numbers),
+  frame = Frame {
+    ..frame,
+    header: other_lines.renumber(frame.header, before, numbers),
+    footer: other_lines.renumber(frame.footer, before, numbers),
   } catch e {
     fail stop(:faulty, "line {e.line_number} can't be renumbered: {e.reason}")
   }

@@ -1,7 +1,7 @@
 // Reads a report. It checks each line's layout, but not whether the lines agree.
 import ./entries { Color, Entry, HalfPoints, Number, Outcome, blank_entry }
 import ./layout { Field, Span }
-import ./report { Encoding, LineEnding, OtherLine, Report }
+import ./report { Encoding, Frame, LineEnding, OtherLine, Report }
 import ./tournament { Player, Tournament }
 
 // One message for each line that can't be read.
@@ -12,11 +12,8 @@ type BadField { column: Int, message: Text }
 pub fn read_report(contents: [u8]) -> Report {
   (encoding, text) = decode(contents.strip_prefix("\u{feff}") else contents)
   var report = Report {
-    encoding,
-    line_ending: line_ending_of(text),
-    header: [],
+    frame: Frame { encoding, line_ending: line_ending_of(text), header: [], footer: [] },
     tournament: Tournament { players: Map() },
-    footer: [],
   }
 
   var messages = List<Text>()
@@ -51,7 +48,7 @@ fn add_line(edit report: Report, line: Str, line_number: Int) {
       fail BadField { column: 1, message: "a player's line can't be indented" }
     }
 
-    edit others = if players.is_empty() { report.header } else { report.footer }
+    edit others = if players.is_empty() { report.frame.header } else { report.frame.footer }
     others.push(OtherLine { line_number, text: line })
     return
   }

@@ -14,8 +14,8 @@ fn overtyped(column: Int, text: Str) -> Text {
 
 test "every field of a player's line is read" {
   report = read_report("012 Open\n{full_line}\n013 Team\n")
-  expect report.header == [OtherLine { line_number: 1, text: "012 Open" }]
-  expect report.footer == [OtherLine { line_number: 3, text: "013 Team" }]
+  expect report.frame.header == [OtherLine { line_number: 1, text: "012 Open" }]
+  expect report.frame.footer == [OtherLine { line_number: 3, text: "013 Team" }]
   expect report.tournament.player(12) == Player {
     line_number: 2,
     name: "Hale, Ingrid",
@@ -41,7 +41,9 @@ test "any line ending, with or without a byte order mark" {
   ending = each(LineEnding.all)
   text = report_text(["0002 w 1", "0001 b 0"])
   report = read_report(each("", "\u{feff}") + text.replace("\n", ending.text))
-  expect report == Report { ..read_report(text), line_ending: ending }
+  var expected = read_report(text)
+  expected.frame.line_ending = ending
+  expect report == expected
 }
 
 test "a column is a character, in UTF-8 or in Latin-1" {
@@ -49,7 +51,8 @@ test "a column is a character, in UTF-8 or in Latin-1" {
   in_utf8 = read_report(line)
   expect in_utf8.tournament.player(1).name == "Müller"
   expect in_utf8.tournament.player(1).points() == 1
-  expect read_report(line.bytes.replace("ü", [0xfc])) == Report { ..in_utf8, encoding: :latin1 }
+  expect read_report(line.bytes.replace("ü", [0xfc]))
+    == Report { ..in_utf8, frame: Frame { ..in_utf8.frame, encoding: :latin1 } }
 }
 
 expect ["3", "3.0", "3.5", "0.50", "99.5"].filter_map(parse_points) == [6, 6, 7, 1, 199]

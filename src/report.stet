@@ -17,11 +17,13 @@ pub data OtherLine { line_number: Int, text: Text }
 // The three characters that say what kind of line it is.
 pub fn OtherLine.code(self) -> Str { @text.first_chars(3) }
 
-pub data Report {
+// All that a report has besides its players.
+pub data Frame {
   encoding: Encoding,
   line_ending: LineEnding,
   // The other lines that come before the first player.
   header: List<OtherLine>,
-  tournament: Tournament,
   footer: List<OtherLine>,
 }
+
+pub data Report { frame: Frame, tournament: Tournament }

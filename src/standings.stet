@@ -1,8 +1,8 @@
 // Ranks the players by their points, and then by each chosen tiebreak in turn.
 import unicode { Align }
-import ./agreement { Agreed }
+import ./agreement { Agreed, agrees }
 import ./entries { HalfPoints, Number, points_text }
-import ./tiebreaks { Rules, Tiebreak, are_scores_of }
+import ./tiebreaks { Rules, are_scores_of }
 import ./tournament { Tournament }
 
 // `scores` has one for each tiebreak.
@@ -26,22 +26,33 @@ fn Row.is_ahead_of(self, other: Row) -> Bool {
   @points > other.points or (@points == other.points and @scores > other.scores)
 }
 
-// Lists the players from first to last. Those who are still tied share a rank.
-pub fn rank(agreed: Agreed, rules: Rules) -> List<Placing> {
-  // Everyone is listed, with their own line's scores, and more points means a better rank.
-  claim result.size == agreed.tournament.players.size
-  claim every number, _ in agreed.tournament.players {
-    any placing in result { placing.row.number == number }
+// The players of a tournament that agrees, from first to last. Those who are still tied share a
+// rank. Only one of these can be printed, or written as a clean report.
+pub type Standings {
+  pub readonly tournament: Tournament,
+  pub readonly rules: Rules,
+  pub readonly placings: List<Placing>,
+}
+  claim agrees(@tournament)
+
+  // Everyone is listed once, with their own line's scores.
+  claim @placings.size == @tournament.players.size
+  claim every number, _ in @tournament.players {
+    any placing in @placings { placing.row.number == number }
   }
 
-  claim every placing in result { is_own_row(agreed.tournament, rules, placing.row) }
-  claim ranks_follow_points(result)
-  claim ranks_follow_tiebreaks(result)
-  claim ranks_are_positions(result)
+  claim every placing in @placings { is_own_row(@tournament, @rules, placing.row) }
+
+  claim ranks_follow_points(@placings)
+  claim ranks_follow_tiebreaks(@placings)
+  claim ranks_are_positions(@placings)
+
+pub fn rank(take agreed: Agreed, rules: Rules) -> Standings {
+  claim identical(result.tournament, old agreed.tournament) and result.rules == rules
 
   var rows = score_rows(agreed.tournament, rules)
   sort_rows(edit rows)
-  assign_ranks(rows)
+  Standings { tournament: agreed.tournament, rules, placings: assign_ranks(rows) }
 }
 
 fn score_rows(tournament: Tournament, rules: Rules) -> List<Row> {
@@ -145,17 +156,18 @@ spec fn ranks_follow_points(placings: [Placing]) -> Bool {
   }
 }
 
-pub fn format_standings(tournament: Tournament, placings: [Placing], chosen: [Tiebreak]) -> Text {
+pub fn Standings.text(self) -> Text {
+  chosen = @rules.tiebreaks
   var titles: List<Text> = ["Rank", "No.", "Name", "Points"]
   for tiebreak in chosen { titles.push(tiebreak.code) }
 
   var lines: List<List<Text>> = [titles]
-  for placing in placings {
+  for placing in @placings {
     row = placing.row
     var cells: List<Text> = [
       "{placing.rank}",
       "{row.number}",
-      tournament.player(row.number).name,
+      @tournament.player(row.number).name,
       points_text(row.points),
     ]
     for index, tiebreak in chosen { cells.push(tiebreak.unit.text(row.scores[index])) }

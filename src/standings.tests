@@ -5,7 +5,7 @@ import ./tiebreaks
 fn standings_of(lines: [Str], codes: Str, system: System = :swiss) -> Text {
   agreed = Agreed.of(tournament_of(lines)) else panic("the sample has no conflicts")
   chosen = tiebreaks.parse_list(codes) else panic("the codes are tiebreaks")
-  format_standings(agreed.tournament, rank(agreed, Rules { system, tiebreaks: chosen }), chosen)
+  rank(agreed, Rules { system, tiebreaks: chosen }).text()
 }
 
 // Ann wins a game, Bob wins by forfeit, and Cy has a bye. Di loses as black, and leaves.

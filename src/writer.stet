@@ -1,9 +1,8 @@
 // Writes a clean report, with its points, ranks and player counts worked out again.
 import ./entries { Entry, Number, blank_entry, points_text }
 import ./layout { Span }
-import ./report { Encoding, OtherLine, Report }
-import ./standings { Placing }
-import ./tiebreaks { Tiebreak }
+import ./report { Encoding, Frame, OtherLine }
+import ./standings { Placing, Standings }
 import ./tournament { Player, Tournament }
 
 // The layout has no columns for tiebreak scores, so the standings go at the end, as comments.
@@ -12,21 +11,18 @@ const standings_prefix = "### | "
 // The points column can't hold 100.0 or more.
 pub data TooManyPoints { line_number: Int }
 
-// `placings` are the standings of the report's tournament.
-pub fn write_report(report: Report, placings: [Placing], chosen: [Tiebreak]) -> List<u8> {
-  tournament = report.tournament
-  var lines = other_lines(report.header, tournament)
-  for placing in placings.sorted_by(placing => placing.row.number) {
+pub fn write_report(frame: Frame, standings: Standings) -> List<u8> {
+  tournament = standings.tournament
+  var lines = other_lines(frame.header, tournament)
+  for placing in standings.placings.sorted_by(placing => placing.row.number) {
     lines.push(player_line(tournament.player(placing.row.number), placing))
   }
 
-  lines.append(other_lines(report.footer, tournament))
-  for line in standings.format_standings(tournament, placings, chosen).lines() {
-    lines.push("{standings_prefix}{line}")
-  }
+  lines.append(other_lines(frame.footer, tournament))
+  for line in standings.text().lines() { lines.push("{standings_prefix}{line}") }
 
-  ending = report.line_ending.text
-  encode(lines.join(ending) + ending, report.encoding)
+  ending = frame.line_ending.text
+  encode(lines.join(ending) + ending, frame.encoding)
 }
 
 // Leaves out the standings of an earlier run.

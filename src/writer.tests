@@ -1,13 +1,14 @@
 import ./agreement { Agreed }
 import ./reader
 import ./samples { report_text }
+import ./standings { rank }
 import ./tiebreaks { Rules }
 
 fn cleaned(contents: [u8]) -> List<u8> {
   report = reader.read_report(contents)
   agreed = Agreed.of(report.tournament) else panic("the sample has no conflicts")
   rules = Rules { system: :swiss, tiebreaks: [:wins] }
-  write_report(report, standings.rank(agreed, rules), rules.tiebreaks)
+  write_report(report.frame, rank(agreed, rules))
 }
 
 const untidy = """
