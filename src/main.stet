@@ -92,7 +92,12 @@ fn clean(file: cli.File, cleaning: Cleaning) -> Status {
   if cleaning.remove_no_shows { agreed = remove_no_shows(edit frame, agreed) }
 
   contents = writer.write_report(frame, standings.rank(agreed, rules)) catch e {
-    fail stop(:faulty, "line {e.line_number}: the points column can't hold 100 points or more")
+    fail stop(:faulty, match e {
+      writer.TooManyPoints(score) =>
+        "line {score.line_number}: the points column can't hold 100 points or more"
+      writer.WontReadBack(_) =>
+        "the clean report wouldn't read back the same, perhaps because it mixes encodings"
+    })
   }
 
   if cleaning.out is some(out) {

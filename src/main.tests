@@ -122,6 +122,32 @@ test "removal is refused if it would leave nobody, or a stale start number" with
   })
 }
 
+// Without Ann's Latin-1 byte, the rest would be taken for UTF-8, and Bob's columns would slip.
+test "a clean report that wouldn't read back isn't written" with scenarios {
+  text = report_text(["", "0000 - U"]).bytes.replace("Ann", ['A', 0xf1, 'n']).replace("Bob", "Bó")
+  scenarios.run(main, autostart: false, () => {
+    write_file("in.trf", text)
+    expect run_command("clean in.trf -o kept.trf").exit_code == 0
+    expect run_command("check kept.trf").exit_code == 0
+
+    run = run_command("clean in.trf --remove-no-shows -o out.trf")
+    expect run.exit_code == 1
+      and run.stderr.ends_with(
+        "trfcheck: the clean report wouldn't read back the same, perhaps because it mixes encodings\n"
+      )
+    expect scenarios.read_file_bytes("out.trf") is none
+  })
+}
+
+test "clean refuses a score of 100" with scenarios {
+  with_report(report_text(["0000 - F  ".repeat(100)]), () => {
+    expect run_command("clean in.trf") == CommandResult {
+      exit_code: 1,
+      stderr: "trfcheck: line 1: the points column can't hold 100 points or more\n",
+    }
+  })
+}
+
 const submitted: [u8] = embed "../examples/submitted.trf"
 const corrected: [u8] = embed "../examples/corrected.trf"
 

@@ -1,6 +1,8 @@
 // Writes a clean report, with its points, ranks and player counts worked out again.
+import ./agreement { agrees }
 import ./entries { Entry, Number, blank_entry, points_text }
 import ./layout { Span }
+import ./reader
 import ./report { Encoding, Frame, OtherLine }
 import ./standings { Placing, Standings }
 import ./tournament { Player, Tournament }
@@ -11,7 +13,48 @@ const standings_prefix = "### | "
 // The points column can't hold 100.0 or more.
 pub data TooManyPoints { line_number: Int }
 
+// Bytes that were read as Latin-1 can turn into valid UTF-8 once a line is gone.
+pub data WontReadBack {}
+
+// `written` has just the players of `ranked`, with the same numbers, details and rounds, and a
+// points column that adds up.
+spec fn is_copy_of(written: Tournament, ranked: Tournament) -> Bool {
+  (every number: Number, round: Size {
+    written.entry(number, round) == ranked.entry(number, round)
+  })
+    and every number, copied in written.players {
+      ranked.players.get(number) is some(player)
+        and copied.details == player.details
+        and copied.stated_points == player.points()
+    }
+}
+
 pub fn write_report(frame: Frame, standings: Standings) -> List<u8> {
+  claim if succeeds {
+    reader.read_report(result) returns written
+      and is_copy_of(written.tournament, standings.tournament)
+      and agrees(written.tournament)
+  }
+
+  contents = lay_out(frame, standings)
+  written = reader.read_report(contents) catch _ { fail WontReadBack {} }
+  if not has_same_players(written.tournament, standings.tournament) { fail WontReadBack {} }
+  contents
+}
+
+fn has_same_players(written: Tournament, ranked: Tournament) -> Bool {
+  claim if result { is_copy_of(written, ranked) }
+
+  ranked.players.all((number, _) => written.players.has(number))
+    and written.players.all((number, copied) => {
+      ranked.players.get(number) is some(player)
+        and copied.entries == player.entries
+        and copied.details == player.details
+        and copied.stated_points == player.points()
+    })
+}
+
+fn lay_out(frame: Frame, standings: Standings) -> List<u8> {
   tournament = standings.tournament
   var lines = other_lines(frame.header, tournament)
   for placing in standings.placings.sorted_by(placing => placing.row.number) {

@@ -52,3 +52,20 @@ test "a score that doesn't fit its column is refused" {
   expect cleaned(report_text(["{byes}0000 - H"])).contains(" 99.5    1  ")
   expect cleaned(report_text(["{byes}0000 - F"])) fails TooManyPoints { line_number: 1 }
 }
+
+test "reading back notices a changed round, name or total, and a player too many or too few" {
+  ranked = reader.read_report(tidy).tournament
+  ann = tidy.lines()[3]
+  (was, now) = each(
+    ("0002 w 0", "0002 w -"),
+    ("0002 w 0", "0002 b 0"),
+    ("0002 w 0", "0003 w 0"),
+    ("  0000 - H", ""),
+    ("Ann ", "Anne"),
+    (" 1.5    1  0001", " 1.0    1  0001"),
+    (ann, ""),
+    ("013 Team", ann.replace("001    1", "001    3")),
+  )
+  expect has_same_players(ranked, ranked)
+  expect not has_same_players(reader.read_report(tidy.replace(was, now)).tournament, ranked)
+}
