@@ -1,4 +1,5 @@
 // Where each field is on a player's line. Columns count from 1, as an editor shows them.
+import arrays
 
 pub const player_code = "001"
 
@@ -6,10 +7,12 @@ pub data Span { first: Int, last: Int } where 1 <= first <= last
 
 pub fn Span.width(self) -> Int { @last - @first + 1 }
 
-// Returns the text in these columns, with spaces for any that are past the end of the line.
+// A column that's past the end of the line is a space.
+pub fn char_at(line: [Char], column: Int) -> Char { line.get(column - 1) else ' ' }
+
 pub fn Span.of(self, line: [Char]) -> Text {
   var text = ""
-  for column in @first..=@last { text.push_char(line.get(column - 1) else ' ') }
+  for column in @first..=@last { text.push_char(char_at(line, column)) }
   text
 }
 
@@ -39,8 +42,8 @@ pub fn Field.span(self, round: Size) -> Span {
   Span { first, last: first + @width - 1 }
 }
 
-pub fn round_gap_columns(round: Size) -> List<Int> {
-  [1, 2, 7, 9].map(offset => round_column(round, offset))
+pub fn round_gap_columns(round: Size) -> [Int; 4] {
+  arrays.map([1, 2, 7, 9], offset => round_column(round, offset))
 }
 
 // Returns how many rounds a line of this many columns reaches into.

@@ -73,7 +73,9 @@ fn read_player(line: [Char], line_number: Int) -> (Number, Player) {
   _ = read_number(line, layout.rank_span, "a rank")
 
   var entries = List<Entry>()
-  for round in 0..layout.rounds_within(line.size) { entries.push(read_entry(line, round)) }
+  round_count = layout.rounds_within(line.size)
+  entries.reserve(round_count)
+  for round in 0..round_count { entries.push(read_entry(line, round)) }
 
   // A round that's blank on every line hasn't happened yet, so it mustn't add to the round count.
   while entries.last() == blank_entry { _ = entries.pop() }
@@ -101,7 +103,7 @@ fn read_entry(line: [Char], round: Size) -> Entry {
 
 fn check_gaps(line: [Char], columns: [Int]) {
   for column in columns {
-    if line.get(column - 1) is some(found) and found != ' ' {
+    if layout.char_at(line, column) != ' ' {
       fail unexpected(line, Span { first: column, last: column }, "a space between fields")
     }
   }
@@ -133,15 +135,15 @@ fn parse_points(text: Str) -> HalfPoints? {
 }
 
 fn read_color(line: [Char], span: Span) -> Color {
-  text = span.of(line).lower_ascii()
-  if text == " " { return :neither }
-  Color.all.first_where(color => text == "{color.symbol}")
+  symbol = layout.char_at(line, span.first).lower_ascii()
+  if symbol == ' ' { return :neither }
+  Color.all.first_where(color => color.symbol == symbol)
     else fail unexpected(line, span, "a color (w, b or -)")
 }
 
 fn read_outcome(line: [Char], span: Span) -> Outcome {
-  text = span.of(line).upper_ascii()
-  Outcome.all.first_where(outcome => text == "{outcome.symbol}")
+  symbol = layout.char_at(line, span.first).upper_ascii()
+  Outcome.all.first_where(outcome => outcome.symbol == symbol)
     else fail unexpected(line, span, "a result (1, =, 0, W, D, L, +, -, F, U, H or Z)")
 }
 
