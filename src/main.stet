@@ -16,6 +16,15 @@ import ./writer
 // Only `save` writes files.
 claim never uses files except [files.read, save]
 
+// There's one way to write a file, and it's never used on a report that was read.
+claim never uses files except [files.read, io.save_or_print]
+
+claim before io.save_or_print(out, _) {
+  load returned _ and every load(input) returned _ {
+    out is some(target) and input is some(source) and io.is_same_file(target, source) returned false
+  }
+}
+
 // Checks a chess tournament report in FIDE's fixed-column layout (TRF16).
 type Command =
   | check(report: cli.FileOrDash)  // list the conflicts, with repairs, and the wrong totals
@@ -80,12 +89,37 @@ fn check(report: Report) -> Status {
 }
 
 fn print_standings(file: cli.FileOrDash, rules: Rules) -> Status {
+  // What's ranked is the tournament that was read.
+  claim before standings.rank(given, used) {
+    last load returned report and identical(given.tournament, report.tournament) and used == rules
+  }
+
   agreed = accept(load(file.path()).tournament)
   print(standings.rank(agreed, rules).text())
   :ok
 }
 
 fn clean(file: cli.File, cleaning: Cleaning) -> Status {
+  // What's written is the tournament that was read, or what `no_shows` left of it.
+  claim before writer.write_report(_, ranked) {
+    last load returned report
+      and if cleaning.remove_no_shows {
+        last no_shows.remove_no_shows(given) returned removal
+          and identical(given.tournament, report.tournament)
+          and identical(ranked.tournament, removal.agreed.tournament)
+      } else {
+        identical(ranked.tournament, report.tournament)
+      }
+  }
+
+  claim before save(_, contents, _) {
+    last writer.write_report returned written and contents == written
+  }
+
+  claim before print(contents) {
+    last writer.write_report returned written and contents == written
+  }
+
   rules = Ranking { system: cleaning.system, tiebreaks: cleaning.tiebreaks }.rules()
   report = load(file.path())
   var frame = report.frame, agreed = accept(report.tournament)
