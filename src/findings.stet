@@ -2,16 +2,23 @@
 import printf
 import unicode
 import ./agreement { Conflict, lists_every_fault }
-import ./entries { Number, opponent_text, points_text }
+import ./entries { Number, opponent_text, points_text, total_points }
 import ./layout { Field }
 import ./repairs { Mentions, Repair }
 import ./tournament { Tournament }
 
 pub data Findings { is_clean: Bool, text: Text }
 
+// Every points column is blank, or the sum of its line's results.
+pub spec fn totals_add_up(tournament: Tournament) -> Bool {
+  every _, player in tournament.players {
+    if player.stated_points is some(stated) { stated == total_points(player.entries) }
+  }
+}
+
 pub fn check(tournament: Tournament) -> Findings {
   claim if result.is_clean { agreement.agrees(tournament) }
-  claim result.is_clean == (agreement.agrees(tournament) and wrong_totals(tournament).is_empty())
+  claim result.is_clean == (agreement.agrees(tournament) and totals_add_up(tournament))
 
   conflicts = agreement.find_conflicts(tournament)
   totals = wrong_totals(tournament)
@@ -23,6 +30,8 @@ pub fn check(tournament: Tournament) -> Findings {
 
 // Returns a message for each points column that isn't the sum of its line's results.
 pub fn wrong_totals(tournament: Tournament) -> List<Text> {
+  claim result.is_empty() == totals_add_up(tournament)
+
   tournament.players.filter_map((number, player) => {
     stated = try player.stated_points
     if stated == player.points() { return none }

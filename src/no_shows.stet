@@ -1,6 +1,6 @@
 // Removes the players who never came, and closes the gaps in the start numbers.
 import ./agreement { Agreed, agrees, agrees_at }
-import ./entries { Entry, Number, highest_number }
+import ./entries { Color, Entry, Number, highest_number }
 import ./tournament { Player, Tournament }
 
 // The new start number of each player who stays, by their old one.
@@ -44,6 +44,20 @@ pub fn remove_no_shows(agreed: Agreed) -> Removal {
         and now.opponent == (if was.opponent is some(other) { numbers.get(other) } else { none })
         and if was.is_played() { now.opponent is not none and now.color == was.color }
     }
+  }
+
+  // A forfeit keeps its color too, unless its opponent was removed.
+  claim every number, new in numbers {
+    every round: Size {
+      if before.entry(number, round) is some(was) and after.entry(new, round) is some(now) {
+        now.color == if now.opponent is none { Color.neither } else { was.color }
+      }
+    }
+  }
+
+  // Nobody gains or loses a point.
+  claim every number, new in numbers {
+    after.players[new].points() == before.players[number].points()
   }
 
   new_numbers = number_those_who_came(agreed.tournament)

@@ -24,6 +24,16 @@ pub data Tournament { players: Map<Number, Player> }
 
 // Returns none if nobody has that number.
 pub fn Tournament.entry(self, number: Number, round: Size) -> Entry? {
+  // Every rule about a game looks it up here. A round that a line doesn't reach says nothing.
+  claim (result is not none) == @players.has(number)
+  claim if result is some(found) {
+    if @players[number].entries.get(round) is some(written) {
+      found == written
+    } else {
+      found.opponent is none and found.color == :neither and found.outcome == :blank
+    }
+  }
+
   player = try @players.get(number)
   player.entry(round)
 }
