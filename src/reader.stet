@@ -9,8 +9,10 @@ pub data Unreadable { messages: List<Text> }
 
 type BadField { column: Int, message: Text }
 
+const byte_order_mark = "\u{feff}"
+
 pub fn read_report(contents: [u8]) -> Report {
-  (encoding, text) = decode(contents.strip_prefix("\u{feff}") else contents)
+  (encoding, text) = decode(contents.strip_prefix(byte_order_mark) else contents)
   var report = Report {
     frame: Frame { encoding, line_ending: line_ending_of(text), header: [], footer: [] },
     tournament: Tournament { players: Map() },
@@ -37,7 +39,13 @@ fn decode(contents: [u8]) -> (Encoding, Text) {
 }
 
 fn line_ending_of(text: Str) -> LineEnding {
-  if text.contains("\r\n") { :crlf } else if text.contains("\n") { :lf } else { :cr }
+  if text.contains("\r\n") {
+    :crlf
+  } else if text.contains("\r") and not text.contains("\n") {
+    :cr
+  } else {
+    :lf
+  }
 }
 
 fn add_line(edit report: Report, line: Str, line_number: Int) {
@@ -46,6 +54,10 @@ fn add_line(edit report: Report, line: Str, line_number: Int) {
     // Taking this for some other kind of line would leave a player out of the standings.
     if line.trim_start().starts_with("{layout.player_code} ") {
       fail BadField { column: 1, message: "a player's line can't be indented" }
+    }
+
+    if line.starts_with("{byte_order_mark}{layout.player_code} ") {
+      fail BadField { column: 1, message: "a player's line can't begin with a byte order mark" }
     }
 
     edit others = if players.is_empty() { report.frame.header } else { report.frame.footer }

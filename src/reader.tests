@@ -85,3 +85,11 @@ test "every bad line is reported, including a repeated start number" {
 
 expect messages_for(" {full_line}") == ["line 1, column 1: a player's line can't be indented"]
 expect messages_for("") == ["there are no player lines, which begin with 001"]
+
+test "a player's line isn't overlooked behind the byte order mark of a file that was joined on" {
+  expect messages_for("{full_line}\n\u{feff}{player_line(2, "Bob", "0000 - H")}")
+    == ["line 2, column 1: a player's line can't begin with a byte order mark"]
+}
+
+// A single line may have no ending to keep.
+expect read_report(full_line).frame.line_ending == :lf
