@@ -24,6 +24,8 @@ fn is_game(cell: Cell) -> Bool { cell.result is '1' | '=' | '0' | 'W' | 'D' | 'L
 
 fn is_absence(cell: Cell) -> Bool { cell.result is 'H' | 'Z' | '-' | ' ' }
 
+fn came(cells: [Cell]) -> Bool { not cells.all(cell => cell.result is '-' | 'Z' | ' ') }
+
 fn Sheet.points(self, player: Int) -> F64 { @rows[player].sum(cell => worth(cell.result)) }
 
 fn Sheet.met(self, cell: Cell) -> Int? {
@@ -109,7 +111,7 @@ test "a clean report is the model's" (seed: u64, is_swiss: Bool, removes: Bool) 
     .join("")
 
   if removes {
-    kept.retain(player => sheet.rows[player].any(cell => cell.result is not '-' | 'Z' | ' '))
+    kept.retain(player => came(sheet.rows[player]))
     sheet = sheet.only(kept)
     numbers = List.filled_by(kept.size, index => index + 1)
   }
@@ -150,6 +152,31 @@ test "a clean report is the model's" (seed: u64, is_swiss: Bool, removes: Bool) 
       "standings - {rules}",
       input: if removes { run.stdout } else { input },
     ).stdout.lines() == lines[kept.size..].map(line => line.trim_prefix("### | "))
+  })
+}
+
+test "a team keeps the same people, in board order" (seed: u64, is_first: Bool) with scenarios {
+  var rng = random.new(seed)
+  rows = random_rows(edit rng)
+  var numbers = List.filled_by(rows.size, index => 1400 * index + 2)
+  rng.shuffle(edit numbers)
+  var boards = List.filled_by(rows.size, index => Int(index))
+  players = boards
+    .map(index => player_line(numbers[index], names[index], rounds_text(rows[index], numbers)))
+    .join("")
+  rng.shuffle(edit boards)
+  team = "{"013 Tårnet".pad_end(36)}{boards.map(index => numbers[index].zero_pad(4)).join(" ")}\n"
+  expected = boards.filter(index => came(rows[index])).map(index => names[index])
+
+  input = if is_first { team + players } else { players + team }
+  scenarios.run(program.main, autostart: false, files: [("in.trf", input)], () => {
+    run = run_command("clean in.trf --remove-no-shows")
+    expect run.exit_code == if expected.is_empty() { 1 } else { 0 }
+    lines = run.stdout.lines().map(line => line.words().list())
+    members = lines.filter(words => words[0] == "013").flat_map(words => copy words[2..])
+    name_of =
+      Map.of(lines.filter(words => words[0] == "001"), words => (copy words[1], copy words[2]))
+    expect members.map(number => name_of[number]) == expected
   })
 }
 
