@@ -6,6 +6,9 @@
   written from memory, and README.md spells them out for an arbiter to compare.
 - **Are 0-0 and ½-0 compatible results?** An arbiter can award them as a penalty, but they're far
   more often a slip, so they're conflicts. A report with a real one can't be ranked.
+- **Does a repair spoil a points column that added up?** Changing a result changes the line's sum, so
+  the column may then need correcting too. Such a repair is still suggested, since the points are
+  often added up from the mistyped result. So rule 2 is taken to be about the rounds.
 - **Did a player who only has byes with points ever come?** The report can't say, so they stay.
 - **What is a pairing-allocated bye worth?** A full point. Other scoring systems, such as 3-1-0,
   aren't supported, even if a line of the report asks for one.
@@ -22,10 +25,11 @@
 ## Other rules
 - A column is a character. A file that isn't UTF-8 is read a byte to a column, shown as Latin-1,
   and written back with the same bytes. A UTF-8 file that was padded by bytes is refused.
-- Lines may end in LF, CR LF or CR, and the clean report keeps the style. Letters in a color or a
-  result may be in either case.
+- Lines may end in LF, CR LF or CR, and the clean report keeps the style, or uses LF if there's
+  none. Letters in a color or a result may be in either case.
 - Text between fields, an indented player line, a repeated start number or a malformed field makes
-  the report unreadable, and each such line is listed.
+  the report unreadable, and each such line is listed. So does a byte order mark before a player's
+  line in a UTF-8 file, except at the start of the file.
 - A line that stops early is blank in the later rounds. The tournament has as many rounds as its
   longest line, so a bye that's entered ahead of time adds its round to the tiebreaks.
 - A repair never parts two players who name each other, and never leaves a player without an
@@ -34,7 +38,8 @@
   The rank column isn't checked, since it depends on the tiebreaks.
 - `clean` writes players in start number order, recounts the 062 and 072 lines, replaces its own
   earlier standings, and copies the other lines. Those between players move below them.
-- `clean` refuses a score of 100 or more, which the points column can't hold.
+- `clean` refuses a score of 100 or more, which the points column can't hold. It also refuses a
+  report that mixes encodings, if a player's line would read differently once other lines are gone.
 - A forfeit against a removed player keeps its result, as `0000 - +` or `0000 - -`.
 - `--remove-no-shows` also closes any gaps in the start numbers, and updates team (013) lines. It's
   refused if nobody would be left. If a number would change, it's also refused for a team member

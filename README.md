@@ -67,22 +67,44 @@ In a round robin, a forfeit counts against its opponent, and a round with no opp
 
 ## What's proved
 These hold for every tournament, once its lines have been read.
-- A conflict is found exactly when some entry breaks the table of rounds above, and only a
-  tournament without one can be ranked or renumbered. In one without, every played game is on both
-  lines, with opposite colors, and hands out one point in all.
-- Each suggested repair changes one field and settles the entry that it's for, and every entry that
-  was in agreement still is.
-- A player's points are the exact sum of their results, in half points. Every player is ranked,
-  and more points always means a better rank.
-- Removing no-shows removes exactly the players who have only `-`, `Z` and blanks. The rest are
-  numbered from 1 in their old order. Every result stays, so a bye or a forfeit never becomes a
-  game. Every played game keeps its two players and their colors, and the lines still agree.
+- **Conflicts.** One is found exactly when some entry breaks the table of rounds above, and only a
+  tournament without one can be ranked, renumbered or written. In one without, every played game is
+  on both lines, with opposite colors, and hands out one point in all. A report passes exactly when
+  it has no conflict, and each points column is blank or adds up.
+- **Repairs.** Each changes one field and settles the entry that it's for, and every entry that was
+  in agreement still is. Any two players who named each other still do. Neither the repaired line
+  nor the conflict's is left without an opponent while another line names it. The proof stops before
+  the repair is put into words.
+- **Ranks.** A player's points are the exact sum of their results, in half points. Every player is
+  ranked once, and more points always means a better rank. On equal points, the first of the chosen
+  tiebreaks that differs decides, and players share a rank exactly when they're level on them all.
+  A rank is the player's position in the list, unless it's shared with the player above. The proof
+  stops before the table is printed.
+- **Tiebreaks.** `WIN`, `WON` and `BPG` are the counts in the table above, so a bye or a forfeit
+  never adds to `WON` or `BPG`. The other six scores are only tested.
+- **No-shows.** Removing them removes exactly the players who have only `-`, `Z` and blanks. The
+  rest are numbered from 1 in their old order, and keep their points. Every result stays, so a bye
+  or a forfeit never becomes a game. Every played game keeps its two players and their colors, and
+  the lines still agree.
+- **Commands.** `standings` ranks the tournament that it read. `clean` writes the one that it read,
+  or with `--remove-no-shows`, what's left of it. The program's only write to a file comes after the
+  system has said that it isn't the report that was read.
+
+## What's checked on every run
+Before `clean` writes anything, it reads its own output back. It stops with exit code 1 unless that
+has the same players, with the same start numbers, details and rounds, and the right points. It's
+proved that this check can't be skipped, but not that it passes. It uses the program's own reader,
+and doesn't cover the rank column, the standings or the other lines.
 
 ## What's only tested
-- Reading and writing the file, grouping and wording the conflicts, and renumbering team lines.
-- Tiebreak scores and the order that they give, against hand-worked cases and a plain model. They
-  haven't been compared with another program's.
+- Reading the file, and the layout of what's written, against examples and a plain model. The
+  model's random tournaments have late entries, withdrawals and each way to write a forfeit.
+- Grouping and wording the conflicts and repairs. On random reports, each printed repair is typed in
+  at its line and column, and the report is checked again.
 - That no repair is missed, against a search through every field.
-- That `--out` never replaces the report itself, and is written completely or not at all.
-- Size: 9,999 players and 99 rounds take about a second. With a conflict in every entry, `check`
+- The scores for `DE`, `BH`, `BH-C1`, `BH-M1`, `SB` and `PS`, against hand-worked cases and the
+  model. They haven't been compared with another program's.
+- Renumbering team lines, reading the command line, and the exit codes.
+- That `--out` is written completely or not at all, and that a link to the report is refused.
+- Size: 9,999 players and 99 rounds take under a second. With a conflict in every entry, `check`
   takes about two seconds and 600 MB.
