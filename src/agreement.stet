@@ -122,10 +122,19 @@ pub data Conflict { round: Size, number: Number, fault: Fault }
 
 pub spec fn lists_every_fault(conflicts: [Conflict], tournament: Tournament) -> Bool {
   every number, player in tournament.players {
-    every round in 0..player.entries.size {
-      agrees_at(tournament, number, round)
-        or any conflict in conflicts { conflict.number == number and conflict.round == round }
-    }
+    lists_faults_before(conflicts, tournament, number, player.entries.size)
+  }
+}
+
+spec fn lists_faults_before(
+  conflicts: [Conflict],
+  tournament: Tournament,
+  number: Number,
+  end: Size,
+) -> Bool {
+  every round in 0..end {
+    agrees_at(tournament, number, round)
+      or any conflict in conflicts { conflict.number == number and conflict.round == round }
   }
 }
 
@@ -137,7 +146,17 @@ pub fn find_conflicts(tournament: Tournament) -> List<Conflict> {
 
   var conflicts = List<Conflict>()
   for number, player in tournament.players {
+    // Without these invariants, only a long search finds the proof.
+    invariant every done, theirs in tournament.players {
+      _rest.has(done) or lists_faults_before(conflicts, tournament, done, theirs.entries.size)
+    }
+
+    spec earlier = conflicts
     for round in 0..player.entries.size {
+      // What's listed stays listed, and this player's faults are added in order.
+      invariant every conflict in earlier { conflicts.has(conflict) }
+      invariant lists_faults_before(conflicts, tournament, number, round)
+
       if fault_at(tournament, number, round) is some(fault) {
         conflicts.push(Conflict { round, number, fault })
       }
