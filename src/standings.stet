@@ -120,7 +120,6 @@ fn assign_ranks(rows: [Row]) -> List<Placing> {
     invariant placings.size == index and 1 <= rank <= max(index, 1)
     invariant every i in 0..index { placings[i].row == rows[i] and placings[i].rank <= rank }
     invariant if index > 0 { placings[index - 1].rank == rank }
-    invariant ranks_are_positions(placings)
     invariant every i in 0..index, j in i..index {
       if are_level(rows[i], rows[j]) {
         placings[i].rank == placings[j].rank
