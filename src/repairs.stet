@@ -113,6 +113,10 @@ pub fn find_repairs(
       not is_stranded(after, repair.number, repair.round)
         and not is_stranded(after, conflict.number, conflict.round)
     }
+  } by {
+    // Without these steps, only a long search finds the proof.
+    sound_line_is_not_stranded(tournament, repair, after, repair.number, mentions)
+    sound_line_is_not_stranded(tournament, repair, after, conflict.number, mentions)
   }
 
   candidates(tournament, conflict, mentions)
@@ -173,6 +177,20 @@ fn is_sound_after(
   entry = entry_after(tournament, repair, number) else return false
   fault_in(number, entry, other => entry_after(tournament, repair, other)) is none
     and (entry.opponent is not none or mentions.of(number, repair.round).is_empty())
+}
+
+// Whoever names a player with no mention is in a sound game with them, and no repair parts those.
+proof fn sound_line_is_not_stranded(
+  before: Tournament,
+  repair: Repair,
+  after: Tournament,
+  number: Number,
+  mentions: Mentions,
+) {
+  require mentions.cover(before), not repair.parts_a_pair(before)
+  require is_sound_after(before, repair, repair.number, mentions)
+  require is_sound_after(before, repair, number, mentions)
+  claim if is_applied(before, repair, after) { not is_stranded(after, number, repair.round) }
 }
 
 fn entry_after(tournament: Tournament, repair: Repair, number: Number) -> Entry? {
