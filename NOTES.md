@@ -6,8 +6,8 @@
   written from memory, and README.md spells them out for an arbiter to compare.
 - **Are 0-0 and ½-0 compatible results?** An arbiter can award them as a penalty, but they're far
   more often a slip, so they're conflicts. A report with a real one can't be ranked.
-- **Does a repair spoil a points column that added up?** Changing a result changes the line's sum, so
-  the column may then need correcting too. Such a repair is still suggested, since the points are
+- **Does a repair spoil a points column that added up?** Changing a result changes the line's sum,
+  so the column may then need correcting too. Such a repair is still suggested, since the points are
   often added up from the mistyped result. So rule 2 is taken to be about the rounds.
 - **Did a player who only has byes with points ever come?** The report can't say, so they stay.
 - **What is a pairing-allocated bye worth?** A full point. Other scoring systems, such as 3-1-0,

@@ -1,5 +1,4 @@
 // Where each field is on a player's line. Columns count from 1, as an editor shows them.
-import arrays
 
 pub const player_code = "001"
 
@@ -43,7 +42,8 @@ pub fn Field.span(self, round: Size) -> Span {
 }
 
 pub fn round_gap_columns(round: Size) -> [Int; 4] {
-  arrays.map([1, 2, 7, 9], offset => round_column(round, offset))
+  start = round_column(round, 0)
+  [start + 1, start + 2, start + 7, start + 9]
 }
 
 // Returns how many rounds a line of this many columns reaches into.
