@@ -93,3 +93,20 @@ test "a player's line isn't overlooked behind the byte order mark of a file that
 
 // A single line may have no ending to keep.
 expect read_report(full_line).frame.line_ending == :lf
+
+test "nor is it overlooked behind other stray characters, or a mistyped code" {
+  start = each("\u{a0}001", "\u{200b}001", "\u{1a}001", "> 001", "OO1", "01", "002", "   ")
+  bob = player_line(2, "Bob", "0000 - U").replace("001", start)
+  expect messages_for("{full_line}\n{bob}").size == 1
+}
+
+test "nor behind a byte order mark in a Latin-1 file" {
+  bob = player_line(2, "Bob", "0000 - U")
+  expect read_report(concat([[0xe9], "\n{full_line}\n\u{feff}{bob}"])) fails Unreadable { .. }
+}
+
+test "rounds that were wrapped onto a line of their own aren't overlooked" {
+  text =
+    "{player_line(1, "Ann", "0002 w 1")}0002 b 0\n{player_line(2, "Bob", "0001 b 0")}0001 w 1\n"
+  expect messages_for(text).size == 2
+}
