@@ -1,0 +1,63 @@
+// Damages the layout of a random report, as an editor or a mail program might. The reader may
+// refuse it, but if it doesn't, everyone's rounds have to be what they were.
+import random
+import ./entries { Entry }
+import ./reader
+import ./samples { names, player_line }
+import ./sheets { random_rows, rounds_text, worth }
+
+fn random_lines(edit rng: random.Rng) -> List<Text> {
+  rows = random_rows(edit rng)
+  numbers = List.filled_by(rows.size, index => index + 1)
+  List.filled_by(rows.size, index => {
+    points = rows[index].sum(cell => worth(cell.result)).to_fixed(1)
+    player_line(numbers[index], names[index], rounds_text(rows[index], numbers), points)
+  })
+}
+
+fn rounds_in(contents: [u8]) -> List<(Int, List<Entry>)> {
+  reader.read_report(contents).tournament.players
+    .map((number, player) => (Int(number), copy player.entries))
+    .filter(((_, rounds)) => not rounds.is_empty())
+}
+
+// Tries the damage on each line in turn, in a UTF-8 file and in one that isn't.
+fn expect_refused_or_unharmed(lines: [Text], damage: fn(Str) -> Text) {
+  expected = rounds_in(lines.join(""))
+  titles: List<List<u8>> = [copy "012 Open\n".bytes, concat(["012 Caf", [0xe9], "\n"])]
+  for index, line in lines {
+    damaged = lines[..index].join("") + damage(line) + lines[index + 1..].join("")
+    for title in titles {
+      found = rounds_in(concat([title, damaged])) catch _ { continue }
+      expect found == expected
+    }
+  }
+}
+
+const strays = " \t>*.-x7O\u{1a}\u{a0}\u{200b}\u{feff}"
+
+test "no round is lost to a slip at the start of a line" (seed: u64) {
+  var rng = random.new(seed)
+  lines = random_lines(edit rng)
+  for stray in strays.char_list() {
+    at = rng.below(3)
+    expect_refused_or_unharmed(lines, line => "{line[..at]}{stray}{line[at..]}")
+    expect_refused_or_unharmed(lines, line => "{line[..at]}{stray}{line[at + 1..]}")
+    expect_refused_or_unharmed(lines, line => "{line[..at]}{line[at + 1..]}")
+  }
+}
+
+// Breaks a line at its last space within `width`.
+fn wrapped(line: Str, width: Int) -> Text {
+  if line.size <= width { return line }
+  (kept, _) = line[..width].cut_last(' ')
+  "{kept}\n{line[kept.size..].trim_start()}"
+}
+
+test "no round is lost when a line is wrapped" (seed: u64) {
+  var rng = random.new(seed)
+  lines = random_lines(edit rng)
+  for width in 70..140 by 3 {
+    expect_refused_or_unharmed(lines, line => wrapped(line, width))
+  }
+}
