@@ -27,9 +27,10 @@
   and written back with the same bytes. A UTF-8 file that was padded by bytes is refused.
 - Lines may end in LF, CR LF or CR, and the clean report keeps the style, or uses LF if there's
   none. Letters in a color or a result may be in either case.
-- Text between fields, an indented player line, a repeated start number or a malformed field makes
-  the report unreadable, and each such line is listed. So does a byte order mark before a player's
-  line in a UTF-8 file, except at the start of the file.
+- Text between fields, a repeated start number or a malformed field makes the report unreadable,
+  and each such line is listed. So does a line of an unknown kind that has rounds in it, or only
+  spaces and stray marks before its `001`. To leave a player's line out, begin it with `###`. One
+  with a mistyped code and no rounds is taken for another kind of line.
 - A line that stops early is blank in the later rounds. The tournament has as many rounds as its
   longest line, so a bye that's entered ahead of time adds its round to the tiebreaks.
 - A repair never parts two players who name each other, and never leaves a player without an

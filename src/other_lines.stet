@@ -6,27 +6,17 @@ import ./tournament { Tournament }
 
 pub data CantRenumber { line_number: Int, reason: Text }
 
-// The kinds of line that never hold a start number: TRF16's tournament details, comments, and the
-// pairing programs' settings for rounds, colors and scoring.
-const codes_without_numbers = "012 022 032 042 052 062 072 082 092 102 112 122 132 ### XXR XXC XXS"
-
-const team_code = "013"
-
 // A team's code and name take this many columns, and its members' start numbers follow.
 const team_heading_width = 36
 
 // `before` is the tournament with its old numbers.
 pub fn renumber(lines: [OtherLine], before: Tournament, numbers: NewNumbers) -> List<OtherLine> {
-  is_unchanged = before.players.all((number, _) => numbers.get(number) == number)
-  lines.map(line => {
-    if is_unchanged or line.text.is_blank() or codes_without_numbers.words().has(line.code()) {
-      line
-    } else if line.code() == team_code {
-      OtherLine { ..line, text: renumber_team(line, before, numbers) }
-    } else {
-      // Copying it could leave a number that now means somebody else.
-      fail refusal(line, "a line of this kind may hold start numbers")
-    }
+  if before.players.all((number, _) => numbers.get(number) == number) { return lines }
+  lines.map(line => match line.kind() {
+    :without_numbers => line
+    :team => OtherLine { ..line, text: renumber_team(line, before, numbers) }
+    // Copying it could leave a number that now means somebody else.
+    :unknown => fail refusal(line, "a line of this kind may hold start numbers")
   })
 }
 

@@ -51,17 +51,10 @@ fn line_ending_of(text: Str) -> LineEnding {
 fn add_line(edit report: Report, line: Str, line_number: Int) {
   edit players = report.tournament.players
   if not line.starts_with(layout.player_code) {
-    // Taking this for some other kind of line would leave a player out of the standings.
-    if line.trim_start().starts_with("{layout.player_code} ") {
-      fail BadField { column: 1, message: "a player's line can't be indented" }
-    }
-
-    if line.starts_with("{byte_order_mark}{layout.player_code} ") {
-      fail BadField { column: 1, message: "a player's line can't begin with a byte order mark" }
-    }
-
+    other = OtherLine { line_number, text: line }
+    if other.kind() is :unknown { refuse_damaged_player(line) }
     edit others = if players.is_empty() { report.frame.header } else { report.frame.footer }
-    others.push(OtherLine { line_number, text: line })
+    others.push(other)
     return
   }
 
@@ -74,6 +67,50 @@ fn add_line(edit report: Report, line: Str, line_number: Int) {
   }
 
   players[number] = player
+}
+
+// Taking a player's line, or a piece of one, for some other kind would leave it out of the
+// standings.
+fn refuse_damaged_player(line: Str) {
+  if line.cut_text("{layout.player_code} ") is (before, some(_))
+      and not before.bytes.any(byte => byte.is_letter() or byte.is_digit()) {
+    fail BadField {
+      column: 1,
+      message: if before.trim().is_empty() {
+        "a player's line can't be indented"
+      } else {
+        "a player's line can't begin with a byte order mark or another stray character"
+      },
+    }
+  }
+
+  if has_rounds(line.words().list()) {
+    fail BadField {
+      column: 1,
+      message: "this line has a player's rounds, but doesn't begin with 001",
+    }
+  }
+}
+
+// Looks for a round such as "0012 w 1", or for just the end of one that a line break cut in two.
+fn has_rounds(words: [Str]) -> Bool {
+  for at in 2..words.size {
+    if words[at - 2].parse_digits(10) is not none
+        and is_color(words[at - 1])
+        and is_outcome(words[at]) {
+      return true
+    }
+  }
+
+  words.all(word => is_color(word) or is_outcome(word))
+}
+
+fn is_color(word: Str) -> Bool {
+  Color.all.any(color => word.equals_no_case_ascii("{color.symbol}"))
+}
+
+fn is_outcome(word: Str) -> Bool {
+  Outcome.all.any(outcome => word.equals_no_case_ascii("{outcome.symbol}"))
 }
 
 fn read_player(line: [Char], line_number: Int) -> (Number, Player) {

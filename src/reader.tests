@@ -87,8 +87,9 @@ expect messages_for(" {full_line}") == ["line 1, column 1: a player's line can't
 expect messages_for("") == ["there are no player lines, which begin with 001"]
 
 test "a player's line isn't overlooked behind the byte order mark of a file that was joined on" {
-  expect messages_for("{full_line}\n\u{feff}{player_line(2, "Bob", "0000 - H")}")
-    == ["line 2, column 1: a player's line can't begin with a byte order mark"]
+  expect messages_for("{full_line}\n\u{feff}{player_line(2, "Bob", "0000 - H")}") == [
+    "line 2, column 1: a player's line can't begin with a byte order mark or another stray character",
+  ]
 }
 
 // A single line may have no ending to keep.
@@ -109,4 +110,19 @@ test "rounds that were wrapped onto a line of their own aren't overlooked" {
   text =
     "{player_line(1, "Ann", "0002 w 1")}0002 b 0\n{player_line(2, "Bob", "0001 b 0")}0001 w 1\n"
   expect messages_for(text).size == 2
+}
+
+test "other lines are kept, even if they're a little like a player's" {
+  line = each(
+    "012 Open 2024 B 1",
+    "013 Rooks 2 B 1",
+    "### {full_line}",
+    "XXA    1  1.0  1.0",
+    "XXP 1001 2",
+    "DDD SSSS sTTT NNNN RRRR  1111 1 1  2222 2 2",
+    "         1         2         3",
+    "- signed by the arbiter",
+  )
+  expect read_report("{full_line}\n{line}").frame.footer
+    == [OtherLine { line_number: 2, text: line }]
 }
