@@ -20,3 +20,13 @@ test "any line may stay if no number changes" {
   lines: List<OtherLine> = [OtherLine { line_number: 1, text: "XXP 1 2" }]
   expect renumber(lines, tournament_of(["", ""]), Map.of_pairs([(1, 1), (2, 2)])) == lines
 }
+
+test "a member who has slipped into the team's name doesn't keep their old number" {
+  line = each(
+    "013 Rooks    1    3",
+    "013 Спартак{" ".repeat(32 - "Спартак".size)}   3    1",  // This was padded by bytes.
+    "{team[..35]}0003 0001",
+    "{team[..31]}   3    1",
+  )
+  expect renumbered(line) fails CantRenumber { line_number: 7, .. }
+}
