@@ -30,3 +30,30 @@ test "a member who has slipped into the team's name doesn't keep their old numbe
   )
   expect renumbered(line) fails CantRenumber { line_number: 7, .. }
 }
+
+type TeamSize = Int where 1 <= it <= 4
+type Member = Int where 2 <= it <= 9999
+
+test "however a team is padded, it's refused or all of its members are renumbered" (
+  members: [Member; 4],
+  size: TeamSize,
+) {
+  name = each("013 Rooks", "013 Rooks 2", "013 Спартак 1935")
+  (width, zeros) = each((4, 0), (4, 4), (0, 0))
+  boards = members[..size]
+  listed = boards.map(number => number.zero_pad(zeros).pad_start(width)).join(" ")
+  player = copy tournament_of([""]).player(1)
+  before = Tournament { players: Map.of(boards, number => (Number(number), copy player)) }
+  numbers: NewNumbers = Map.of(boards, number => (Number(number), Number(number - 1)))
+  for padding in 1..=40 {
+    heading = name + " ".repeat(padding)
+    line = OtherLine { line_number: 7, text: heading + listed }
+    lines = renumber([line], before, numbers) catch _ {
+      expect heading.char_count() != 36 or width != 4  // One that's laid out right is accepted.
+      continue
+    }
+
+    expect lines[0].text.trim_prefix(name).words().map(word => copy word)
+      == boards.map(number => "{number - 1}")
+  }
+}
