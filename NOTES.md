@@ -45,3 +45,5 @@
 - `--remove-no-shows` also closes any gaps in the start numbers, and updates team (013) lines. It's
   refused if nobody would be left. If a number would change, it's also refused for a team member
   who isn't in the report, or for an unknown kind of line, such as XXP, that may hold start numbers.
+  So is a team whose name ends in a digit that could be a member's number. To be taken for part of
+  the name, it has to end before column 35, and the first member has to be in columns 37-40.

@@ -1,13 +1,14 @@
 // Carries a renumbering through to the lines of a report that aren't players'.
 import ./entries { Number }
 import ./no_shows { NewNumbers }
-import ./report { OtherLine }
+import ./report { OtherLine, team_code }
 import ./tournament { Tournament }
 
 pub data CantRenumber { line_number: Int, reason: Text }
 
 // A team's code and name take this many columns, and its members' start numbers follow.
 const team_heading_width = 36
+const member_width = 4
 
 // `before` is the tournament with its old numbers.
 pub fn renumber(lines: [OtherLine], before: Tournament, numbers: NewNumbers) -> List<OtherLine> {
@@ -22,18 +23,37 @@ pub fn renumber(lines: [OtherLine], before: Tournament, numbers: NewNumbers) -> 
 
 fn renumber_team(line: OtherLine, before: Tournament, numbers: NewNumbers) -> Text {
   heading = line.text.first_chars(team_heading_width)
+  listed = line.text[heading.size..]
+  if may_hide_a_member(heading, listed) {
+    fail refusal(
+      line,
+      "the team's name runs into its members, who belong in columns 37-40, 42-45 and so on",
+    )
+  }
+
   var members = List<Text>()
-  for word in line.text[heading.size..].words() {
+  for word in listed.words() {
     digits = word.parse_digits(10) else fail refusal(line, "\"{word}\" isn't a start number")
     if digits == 0 { continue }  // This is an empty place in the team.
     if Number.of(digits) is some(number) and before.players.has(number) {
-      if numbers.get(number) is some(new) { members.push("{new}".pad_start(4)) }
+      if numbers.get(number) is some(new) { members.push("{new}".pad_start(member_width)) }
     } else {
       fail refusal(line, "team member {digits} isn't in the report")
     }
   }
 
   (heading + members.join(" ")).trim_end()
+}
+
+// A name may end in a number, as in "Rooks 2", but so does one that's padded too short to keep the
+// members out of its columns. Then the next member isn't in their own columns, or else the line has
+// slipped by a whole place, which leaves a digit in column 35.
+fn may_hide_a_member(heading: Str, listed: Str) -> Bool {
+  name = heading.trim_end()
+  if name == team_code or not name[name.size - 1].is_digit() { return false }
+  first = listed.words().first() else return true
+  name.char_count() >= team_heading_width - 1
+    or not listed.starts_with(first.pad_start(member_width))
 }
 
 fn refusal(line: OtherLine, reason: Str) -> CantRenumber {

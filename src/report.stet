@@ -21,7 +21,7 @@ pub fn OtherLine.code(self) -> Str { @text.first_chars(3) }
 // pairing programs' settings for rounds, colors and scoring.
 const codes_without_numbers = "012 022 032 042 052 062 072 082 092 102 112 122 132 ### XXR XXC XXS"
 
-const team_code = "013"
+pub const team_code = "013"
 
 pub type LineKind = without_numbers | team | unknown
 
