@@ -93,3 +93,19 @@ test "a report with no rounds yet has standings" {
 
 expect tiebreaks.parse_list("") is none
 expect tiebreaks.parse_list("PS,luck") is none
+
+test "Bob's bye for a round that hasn't been paired doesn't cost Flo the lead" {
+  lines: List<Str> = [
+    "0002 b =  0005 b =  0003 b 0",
+    "0001 w =  0004 w 0  0006 b 0  0000 - Z",
+    "0004 w =  0006 b =  0001 w 1",
+    "0003 b =  0002 b 1  0005 w 0",
+    "0006 w =  0001 w =  0004 b 1",
+    "0005 b =  0003 w =  0002 w 1",
+  ]
+  expect standings_of(lines, "BH-C1,BH,SB").lines()[1..4] == [
+    "   1    6  Flo      2.0    4.0  4.5  2.50",
+    "   2    5  Ed       2.0    3.5  4.5  3.00",
+    "   3    3  Cy       2.0    3.5  4.5  2.75",
+  ]
+}
