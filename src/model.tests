@@ -6,18 +6,19 @@ import ./main as program
 import ./samples { names, player_line }
 import ./sheets { Cell, Rows, blank_cell, random_rows, rounds_text, worth }
 
-type Sheet { rows: Rows, is_swiss: Bool }
+// `held` has just the rounds that have been paired, and leaves out the byes for later ones.
+type Sheet { rows: Rows, held: Rows, is_swiss: Bool }
 
-// The tournament has as many rounds as its longest line.
 fn Sheet.new(take rows: Rows, is_swiss: Bool) -> Sheet {
   var round_count = 0
   for cells in rows {
-    if cells.find_last_where(cell => cell != blank_cell) is some(last) {
+    if cells.find_last_where(cell => cell.opponent is not none or cell.result is 'U' | '+')
+        is some(last) {
       round_count = max(round_count, last + 1)
     }
   }
 
-  Sheet { rows: rows.map(cells => copy cells[..round_count]), is_swiss }
+  Sheet { held: rows.map(cells => copy cells[..round_count]), rows, is_swiss }
 }
 
 fn is_game(cell: Cell) -> Bool { cell.result is '1' | '=' | '0' | 'W' | 'D' | 'L' }
@@ -36,8 +37,8 @@ fn Sheet.met(self, cell: Cell) -> Int? {
 fn Sheet.strength(self, player: Int, cell: Cell) -> F64 {
   opponent = @met(cell) else return if @is_swiss { @points(player) } else { 0.0 }
   var total = 0.0
-  for round, theirs in @rows[opponent] {
-    is_gone = @rows[opponent][round..].all(is_absence)
+  for round, theirs in @held[opponent] {
+    is_gone = @held[opponent][round..].all(is_absence)
     total += if @is_swiss and is_gone and theirs.result != '-' { 0.5 } else { worth(theirs.result) }
   }
 
@@ -45,7 +46,12 @@ fn Sheet.strength(self, player: Int, cell: Cell) -> F64 {
 }
 
 fn Sheet.tiebreak(self, code: Str, player: Int, tied: [Int]) -> F64 {
-  cells = @rows[player]
+  // Like points, WIN counts every round on the line.
+  if code == "WIN" {
+    return F64(@rows[player].count(cell => worth(cell.result) == 1.0))
+  }
+
+  cells = @held[player]
   if cells.is_empty() { return 0.0 }
 
   strengths = cells.map(cell => @strength(player, cell)).sorted_by(strength => strength)
@@ -64,7 +70,6 @@ fn Sheet.tiebreak(self, code: Str, player: Int, tied: [Int]) -> F64 {
     "SB" => cells.sum(cell => @strength(player, cell) * worth(cell.result))
     "PS" =>
       List.filled_by(cells.size, round => cells[..round + 1].sum(cell => worth(cell.result))).sum()
-    "WIN" => F64(cells.count(cell => worth(cell.result) == 1.0))
     "WON" => F64(cells.count(cell => cell.result is '1' | 'W'))
     "BPG" => F64(cells.count(cell => is_game(cell) and cell.color == 'b'))
     else => panic("unknown tiebreak")

@@ -1,5 +1,7 @@
+import random
 import ./opposition { System }
 import ./samples { tournament_of }
+import ./sheets { Cell, Rows, blank_cell, random_rows, rounds_text }
 import ./tiebreaks
 
 fn standings_of(lines: [Str], codes: Str, system: System = :swiss) -> Text {
@@ -108,4 +110,30 @@ test "Bob's bye for a round that hasn't been paired doesn't cost Flo the lead" {
     "   2    5  Ed       2.0    3.5  4.5  3.00",
     "   3    3  Cy       2.0    3.5  4.5  2.75",
   ]
+}
+
+// Each player's scores, by start number.
+fn scores_of(rows: Rows, codes: Str, system: System) -> Map<Number, List<Int>> {
+  numbers = List.filled_by(rows.size, index => index + 1)
+  lines = rows.map(cells => rounds_text(cells, numbers))
+  chosen = tiebreaks.parse_list(codes) else panic("the codes are tiebreaks")
+  tiebreaks.score_all(tournament_of(lines.map(line => line[..])), Rules {
+    system,
+    tiebreaks: chosen,
+  })
+}
+
+// DE is left out, since a bye's points can change who's tied.
+test "a bye for a later round changes nobody else's tiebreaks" (seed: u64, system: System) {
+  var rng = random.new(seed)
+  var rows = random_rows(edit rng)
+  codes = "BH,BH-C1,BH-M1,SB,PS,WIN,WON,BPG"
+  before = scores_of(rows, codes, system)
+
+  away = rng.below(rows.size)
+  rows[away].grow_by(rng.below(2), blank_cell)
+  rows[away].push(Cell { ..blank_cell, result: each('Z', 'H', 'F', '-') })
+  for number, scores in scores_of(rows, codes, system) {
+    expect scores == before[number] or number == away + 1
+  }
 }
