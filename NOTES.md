@@ -31,8 +31,7 @@
   and each such line is listed. So does a line of an unknown kind that has rounds in it, or only
   spaces and stray marks before its `001`. To leave a player's line out, begin it with `###`. One
   with a mistyped code and no rounds is taken for another kind of line.
-- A line that stops early is blank in the later rounds. The tournament has as many rounds as its
-  longest line, so a bye that's entered ahead of time adds its round to the tiebreaks.
+- A line that stops early is blank in the later rounds.
 - A repair never parts two players who name each other, and never leaves a player without an
   opponent while another line names them. One that makes a points column add up is listed first.
 - A wrong points column fails `check`. `standings` and `clean` point it out, and use the results.

@@ -57,6 +57,10 @@ a report that can't be read, and 3 if the output couldn't be written.
 | `WIN` | rounds worth a full point, played or not |
 | `WON`, `BPG` | played games that were won, and played games with black |
 
+Tiebreaks go up to the last round that has been paired, in which someone has an opponent, a `U` or a
+`+`. A bye that's entered for a later round already counts in its player's points and `WIN`, but not
+in the scores that their opponents get from them.
+
 In a Swiss, unplayed rounds are treated in the manner of FIDE's 2024 rules. An *absence* is a `-`,
 `H`, `Z` or blank.
 - A bye or a forfeit counts against a stand-in with the player's own final score.

@@ -1,5 +1,5 @@
 // The tiebreaks that depend on whom a player met, and how they treat rounds that weren't played.
-import ./entries { Entry, HalfPoints, Number }
+import ./entries { Entry, HalfPoints, Number, total_points }
 import ./tournament { Player, Tournament }
 
 pub type System = swiss | round_robin
@@ -17,6 +17,23 @@ fn is_requested_bye(entry: Entry) -> Bool { entry.outcome is :half_bye | :zero_b
 // A round that the player chose not to play.
 fn is_absence(entry: Entry) -> Bool { is_requested_bye(entry) or entry.outcome == :forfeit_loss }
 
+// Whether an entry comes from its round's pairings. Any other can be entered ahead of time.
+fn is_from_pairings(entry: Entry) -> Bool {
+  entry.opponent is not none or entry.outcome is :pairing_bye | :forfeit_win
+}
+
+// Counting a round that hasn't been paired yet would make it an absence for everyone.
+fn paired_round_count(tournament: Tournament) -> Size {
+  var count: Size = 0
+  for _, player in tournament.players {
+    if player.entries.find_last_where(is_from_pairings) is some(round) {
+      count = max(count, round + 1)
+    }
+  }
+
+  count
+}
+
 // In a Swiss, a player who leaves early would drag down the tiebreaks of those who met them. So
 // each bye that they asked for after they were last present is worth a draw to their opponents.
 fn swiss_strength(player: Player, round_count: Size) -> HalfPoints {
@@ -33,18 +50,19 @@ fn swiss_strength(player: Player, round_count: Size) -> HalfPoints {
 pub type Opposition {
   tournament: read Tournament,
   system: System,
+  // The rounds that have been paired.
   pub readonly round_count: Size,
   // The score that each player is worth to their opponents.
   strengths: Map<Number, HalfPoints>,
 }
 
 pub fn Opposition.of(tournament: Tournament, system: System) -> Opposition {
-  round_count = tournament.round_count()
+  round_count = paired_round_count(tournament)
   var strengths = Map<Number, HalfPoints>()
   for number, player in tournament.players {
     strengths[number] = match system {
       :swiss => swiss_strength(player, round_count)
-      :round_robin => player.points()
+      :round_robin => total_points(player.entries.first_items(round_count))
     }
   }
 
