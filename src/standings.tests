@@ -137,3 +137,18 @@ test "a bye for a later round changes nobody else's tiebreaks" (seed: u64, syste
     expect scores == before[number] or number == away + 1
   }
 }
+
+test "in a round robin with a free round, the cut still takes the weakest opponent" {
+  lines: List<Str> = [
+    "0000 - Z  0002 w 1  0003 b =",
+    "0003 w =  0001 b 0  0000 - Z",
+    "0002 b =  0000 - Z  0001 w =",
+  ]
+  expect standings_of(lines, "BH,BH-C1,BH-M1", :round_robin) == """
+    Rank  No.  Name  Points   BH  BH-C1  BH-M1
+       1    1  Ann      1.5  1.5    1.0    0.0
+       2    3  Cy       1.0  2.0    1.5    0.0
+       3    2  Bob      0.5  2.5    1.5    0.0
+
+    """
+}
