@@ -35,7 +35,7 @@ fn Sheet.met(self, cell: Cell) -> Int? {
 
 // The score that a round is counted against.
 fn Sheet.strength(self, player: Int, cell: Cell) -> F64 {
-  opponent = @met(cell) else return if @is_swiss { @points(player) } else { 0.0 }
+  opponent = @met(cell) else return @points(player)
   var total = 0.0
   for round, theirs in @held[opponent] {
     is_gone = @held[opponent][round..].all(is_absence)
@@ -51,7 +51,15 @@ fn Sheet.tiebreak(self, code: Str, player: Int, tied: [Int]) -> F64 {
     return F64(@rows[player].count(cell => worth(cell.result) == 1.0))
   }
 
-  cells = @held[player]
+  rounds = @held[player]
+  if code == "PS" {
+    return List
+      .filled_by(rounds.size, round => rounds[..round + 1].sum(cell => worth(cell.result)))
+      .sum()
+  }
+
+  // A round robin has no stand-ins.
+  cells = rounds.filter(cell => @is_swiss or cell.opponent is not none)
   if cells.is_empty() { return 0.0 }
 
   strengths = cells.map(cell => @strength(player, cell)).sorted_by(strength => strength)
@@ -68,8 +76,6 @@ fn Sheet.tiebreak(self, code: Str, player: Int, tied: [Int]) -> F64 {
     "BH-C1" => after_cut.sum()
     "BH-M1" => after_cut.sum() - (after_cut.last() else 0.0)
     "SB" => cells.sum(cell => @strength(player, cell) * worth(cell.result))
-    "PS" =>
-      List.filled_by(cells.size, round => cells[..round + 1].sum(cell => worth(cell.result))).sum()
     "WON" => F64(cells.count(cell => cell.result is '1' | 'W'))
     "BPG" => F64(cells.count(cell => is_game(cell) and cell.color == 'b'))
     else => panic("unknown tiebreak")

@@ -152,3 +152,15 @@ test "in a round robin with a free round, the cut still takes the weakest oppone
 
     """
 }
+
+// PS is left out, since it depends on when the points were scored.
+test "a free round changes no round robin's tiebreaks" (seed: u64) {
+  var rng = random.new(seed)
+  rows = random_rows(edit rng)
+  at = rng.below(rows[0].size)
+  free = Cell { ..blank_cell, result: each(' ', 'Z', '-') }
+  longer: Rows = rows.map(cells => copy cells[..at] + [free] + cells[at..])
+
+  codes = "DE,BH,BH-C1,BH-M1,SB,WIN,WON,BPG"
+  expect scores_of(longer, codes, :round_robin) == scores_of(rows, codes, :round_robin)
+}
