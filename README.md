@@ -67,7 +67,8 @@ In a Swiss, unplayed rounds are treated in the manner of FIDE's 2024 rules. An *
 - In an opponent's score, a bye in a run of absences that lasts to the end counts as a draw.
 - Cutting the lowest takes an absence, if the player has one.
 
-In a round robin, a forfeit counts against its opponent, and a round with no opponent adds nothing.
+In a round robin, a forfeit counts against its opponent, and a round with no opponent adds nothing
+and is never the one that's cut.
 
 ## What's proved
 These hold for every tournament, once its lines have been read.

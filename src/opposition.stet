@@ -72,18 +72,24 @@ pub fn Opposition.of(tournament: Tournament, system: System) -> Opposition {
 // One round of one player, with the strength of the opponent that it's counted against.
 type Encounter { strength: HalfPoints, scored: HalfPoints, is_absence: Bool }
 
-// In a Swiss, an unplayed round counts against a stand-in who has the player's own final score.
+// In a Swiss, an unplayed round counts against a stand-in who has the player's own final score. A
+// round robin has no stand-ins, so a round with no opponent is left out, and can't be cut.
 fn Opposition.encounters(self, player: Player) -> List<Encounter> {
   is_swiss = @system == :swiss
-  stand_in = if is_swiss { player.points() } else { 0 }
-  List.filled_by(@round_count, round => {
+  stand_in = if is_swiss { player.points() } else { none }
+  var encounters = List<Encounter>()
+  encounters.reserve(@round_count)
+  for round in 0..@round_count {
     entry = player.entry(round)
-    Encounter {
-      strength: if @met(entry) is some(opponent) { @strengths[opponent] } else { stand_in },
+    strength = @met(entry).map(opponent => @strengths[opponent]) else stand_in else continue
+    encounters.push(Encounter {
+      strength,
       scored: entry.outcome.half_points,
       is_absence: is_swiss and is_absence(entry),
-    }
-  })
+    })
+  }
+
+  encounters
 }
 
 fn Opposition.met(self, entry: Entry) -> Number? {
