@@ -76,6 +76,12 @@ test "a line that has slipped by a column either way is refused" {
   expect messages_for(full_line.replace("Ingrid ", each("Ingrid", "Ingrid  "))).size == 1
 }
 
+// Ten Cyrillic letters take ten bytes more than their columns, which is a whole round.
+test "so is a late entry's line that has slipped by a whole round" {
+  line = player_line(1, "Иванов, Иван", "          0000 - H", points: "0.5")
+  expect messages_for(line.replace("Иван{" ".repeat(10)}", "Иван")).size == 1
+}
+
 test "every bad line is reported, including a repeated start number" {
   expect messages_for("{full_line}\n001\n{full_line}") == [
     "line 2, column 5: expected a start number, but found \"    \"",
