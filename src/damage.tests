@@ -61,3 +61,13 @@ test "no round is lost when a line is wrapped" (seed: u64) {
     expect_refused_or_unharmed(lines, line => wrapped(line, width))
   }
 }
+
+// A name that's padded by bytes is short by one or two columns for each letter outside ASCII.
+test "no round is moved when a name is padded too short or too long" (seed: u64) {
+  var rng = random.new(seed)
+  lines = random_lines(edit rng)
+  for slip in 1..=28 {
+    expect_refused_or_unharmed(lines, line => "{line[..19]}{line[19 + slip..]}")
+    expect_refused_or_unharmed(lines, line => "{line[..19]}{" ".repeat(slip)}{line[19..]}")
+  }
+}
