@@ -24,7 +24,8 @@
 
 ## Other rules
 - A column is a character. A file that isn't UTF-8 is read a byte to a column, shown as Latin-1,
-  and written back with the same bytes. A UTF-8 file that was padded by bytes is refused.
+  and written back with the same bytes. A UTF-8 file that was padded by bytes is refused. But a line
+  that has slipped by exactly a whole round is only noticed by its points, written as in `2.0`.
 - Lines may end in LF, CR LF or CR, and the clean report keeps the style, or uses LF if there's
   none. Letters in a color or a result may be in either case.
 - Text between fields, a repeated start number or a malformed field makes the report unreadable,

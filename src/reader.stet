@@ -118,6 +118,7 @@ fn read_player(line: [Char], line_number: Int) -> (Number, Player) {
   number = read_number(line, layout.number_span, "a start number")
     else fail unexpected(line, layout.number_span, "a start number")
   rating = read_number(line, layout.rating_span, "a rating")
+  check_for_slipped_points(line)
   stated_points = read_points(line)
   _ = read_number(line, layout.rank_span, "a rank")
 
@@ -154,6 +155,22 @@ fn check_gaps(line: [Char], columns: [Int]) {
   for column in columns {
     if layout.char_at(line, column) != ' ' {
       fail unexpected(line, Span { first: column, last: column }, "a space between fields")
+    }
+  }
+}
+
+// A line that has slipped left by whole rounds can have spaces in all of its gaps. But its points
+// are then among the details that follow the name.
+fn check_for_slipped_points(line: [Char]) {
+  span = Span { first: layout.rating_span.first, last: layout.details_span.last }
+  for word in span.of(line).words() {
+    if word.has('.')
+        and word.size <= layout.points_span.width()
+        and parse_points(word) is not none {
+      fail BadField {
+        column: layout.points_span.first,
+        message: "the points, {word}, come before this column, so the line has slipped",
+      }
     }
   }
 }

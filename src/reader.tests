@@ -82,6 +82,11 @@ test "so is a late entry's line that has slipped by a whole round" {
   expect messages_for(line.replace("Иван{" ".repeat(10)}", "Иван")).size == 1
 }
 
+test "a birth date isn't taken for points that have slipped" {
+  expect messages_for(overtyped(70, each("1990.05.05", "3.5.1990  ", "1990.0    ", "1990      ")))
+    == []
+}
+
 test "every bad line is reported, including a repeated start number" {
   expect messages_for("{full_line}\n001\n{full_line}") == [
     "line 2, column 5: expected a start number, but found \"    \"",
