@@ -13,6 +13,13 @@ pub fn Change.applied_to(self, entry: Entry) -> Entry {
     result.outcome == entry.outcome,
   ].count(is_kept => is_kept) >= 2
 
+  // It's the field that the repair names, and it gets the value that's printed.
+  claim match self {
+    :opponent(opponent) => result.opponent == opponent
+    :color(color) => result.color == color
+    :outcome(outcome) => result.outcome == outcome
+  }
+
   match self {
     :opponent(opponent) => Entry { ..entry, opponent }
     :color(color) => Entry { ..entry, color }

@@ -18,7 +18,12 @@ pub fn Player.entry(self, round: Size) -> Entry {
   if round < @entries.size { @entries[round] } else { blank_entry }
 }
 
-pub fn Player.points(self) -> HalfPoints { total_points(@entries) }
+pub fn Player.points(self) -> HalfPoints {
+  // Every claim about points relies on this. They come from the results, and nothing else.
+  claim result == total_points(@entries)
+
+  total_points(@entries)
+}
 
 pub data Tournament { players: Map<Number, Player> }
 
@@ -39,6 +44,9 @@ pub fn Tournament.entry(self, number: Number, round: Size) -> Entry? {
 }
 
 pub fn Tournament.opponent(self, number: Number, round: Size) -> Number? {
+  // The claims about who names whom rely on this.
+  claim if @entry(number, round) is some(entry) { result == entry.opponent } else { result is none }
+
   (try @entry(number, round)).opponent
 }
 
