@@ -10,8 +10,13 @@
   so the column may then need correcting too. Such a repair is still suggested, since the points are
   often added up from the mistyped result. So rule 2 is taken to be about the rounds.
 - **Did a player who only has byes with points ever come?** The report can't say, so they stay.
-- **What is a pairing-allocated bye worth?** A full point. Other scoring systems, such as 3-1-0,
-  aren't supported, even if a line of the report asks for one.
+- **Should a report that asks for other scoring be refused?** A win and a pairing-allocated bye are
+  always worth one point, even if an XXS line says 3-1-0. `clean` keeps that line and rewrites the
+  points. The only warning is about wrong totals, so there's none if the points columns are blank.
+- **Should a bye for a later round already count in its player's points?** It does, so standings in
+  mid-tournament include it. The alternative is to rank on the paired rounds alone.
+- **Should the report's 092 line choose the system?** It's ignored, so a round robin is ranked as a
+  Swiss unless `--system round-robin` is given.
 
 ## Rules that must always hold
 1. A report is ranked or rewritten only if every played game is on both players' lines, with
@@ -20,7 +25,7 @@
 3. Scores are exact, in half points, and nobody ranks below a player with fewer points.
 4. A bye or a forfeit never counts as a played game, and never turns into one.
 5. Renumbering never changes who met whom, and nobody who played or scored is removed.
-6. The director's own report is never overwritten.
+6. The director's own report is never overwritten, unless the shell redirects the output to it.
 
 ## Other rules
 - A column is a character. A file that isn't UTF-8 is read a byte to a column, shown as Latin-1,
@@ -38,10 +43,12 @@
 - A wrong points column fails `check`. `standings` and `clean` point it out, and use the results.
   The rank column isn't checked, since it depends on the tiebreaks.
 - `clean` writes players in start number order, recounts the 062 and 072 lines, replaces its own
-  earlier standings, and copies the other lines. Those between players move below them.
+  earlier standings, and copies the other lines. Those between players move below them. It writes
+  no byte order mark.
 - `clean` refuses a score of 100 or more, which the points column can't hold. It also refuses a
   report that mixes encodings, if a player's line would read differently once other lines are gone.
-- A forfeit against a removed player keeps its result, as `0000 - +` or `0000 - -`.
+- A forfeit against a removed player keeps its result, as `0000 - +` or `0000 - -`. In a round robin
+  it then counts as a free round, so removing a no-show can change `BH-C1` and `BH-M1`.
 - `--remove-no-shows` also closes any gaps in the start numbers, and updates team (013) lines. It's
   refused if nobody would be left. If a number would change, it's also refused for a team member
   who isn't in the report, or for an unknown kind of line, such as XXP, that may hold start numbers.

@@ -93,7 +93,7 @@ These hold for every tournament, once its lines have been read.
   the lines still agree.
 - **Commands.** `standings` ranks the tournament that it read. `clean` writes the one that it read,
   or with `--remove-no-shows`, what's left of it. The program's only write to a file comes after the
-  system has said that it isn't the report that was read.
+  system has said that it isn't the report that was read. That doesn't cover `>` or `>>` in a shell.
 
 ## What's checked on every run
 Before `clean` writes anything, it reads its own output back. It stops with exit code 1 unless that
@@ -103,13 +103,16 @@ and doesn't cover the rank column, the standings or the other lines.
 
 ## What's only tested
 - Reading the file, and the layout of what's written, against examples and a plain model. The
-  model's random tournaments have late entries, withdrawals and each way to write a forfeit.
+  model's random tournaments have late entries, withdrawals and each way to write a forfeit. A line
+  that's wrapped, has slipped or has a mistyped code is refused, or keeps its rounds. NOTES.md has
+  the exceptions.
 - Grouping and wording the conflicts and repairs. On random reports, each printed repair is typed in
   at its line and column, and the report is checked again.
 - That no repair is missed, against a search through every field.
 - The scores for `DE`, `BH`, `BH-C1`, `BH-M1`, `SB` and `PS`, against hand-worked cases and the
-  model. They haven't been compared with another program's.
-- Renumbering team lines, reading the command line, and the exit codes.
+  model. They haven't been compared with another program's. Apart from `DE`, a bye for a later round
+  changes nobody else's.
+- Renumbering team lines, however they're padded, reading the command line, and the exit codes.
 - That `--out` is written completely or not at all, and that a link to the report is refused.
 - Size: 9,999 players and 99 rounds take under a second. With a conflict in every entry, `check`
   takes about two seconds and 600 MB.

@@ -13,7 +13,7 @@ pub fn Change.applied_to(self, entry: Entry) -> Entry {
     result.outcome == entry.outcome,
   ].count(is_kept => is_kept) >= 2
 
-  // It's the field that the repair names, and it gets the value that's printed.
+  // It's the field that the repair names, and it gets the repair's value.
   claim match self {
     :opponent(opponent) => result.opponent == opponent
     :color(color) => result.color == color
