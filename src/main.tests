@@ -159,3 +159,38 @@ test "the README's example reports" with scenarios {
     expect run_command("check -", input: corrected).exit_code == 0
   })
 }
+
+// Bell would have 4 points by 3-1-0, and Ames 3.
+const quad = player_line(1, "Ames", "0002 w =  0003 b =  0004 w =")
+  + player_line(2, "Bell", "0001 b =  0004 w 1  0003 b 0")
+  + player_line(3, "Cruz", "0004 w 1  0001 w =  0002 w 1")
+  + player_line(4, "Dunn", "0003 b 0  0002 b 0  0001 b =")
+
+const quad_passed = CommandResult {
+  stdout: "0 conflicts and 0 wrong totals in 4 players and 3 rounds.\n",
+}
+
+test "a report that asks for other scoring isn't passed, ranked or rewritten" with scenarios {
+  command = each("check in.trf", "standings in.trf", "clean in.trf", "clean in.trf -o out.trf")
+  (text, place, word) = each(
+    ("012 Club Quad\nXXS WW=3 BW=3 WD=1 BD=1\n{quad}", "line 2, column 5", "WW=3"),
+    ("{quad}XXS WW=1 BW=1 PAB=0.5\n", "line 5, column 15", "PAB=0.5"),
+    ("XXS 3-1-0\n{quad}", "line 1, column 5", "3-1-0"),
+  )
+  with_report(text, () => {
+    expect run_command(command) == CommandResult {
+      exit_code: 2,
+      stderr: "trfcheck: {place}: XXS has \"{word}\", but only 1-½-0 scoring is supported\n",
+    }
+
+    expect read_file("out.trf") is none
+  })
+}
+
+test "an XXS line that asks for 1-½-0 is accepted, and copied" with scenarios {
+  header = "### XXS WW=3 BW=3\nXXS W=1 BW=1.0 D=0.5 HPB=0.50 PAB=1.00 FL=0 ZPB=0.0\nXXS\n"
+  with_report(header + quad, () => {
+    expect run_command("check in.trf") == quad_passed
+    expect run_command("clean in.trf").stdout.starts_with(header)
+  })
+}
