@@ -10,9 +10,6 @@
   so the column may then need correcting too. Such a repair is still suggested, since the points are
   often added up from the mistyped result. So rule 2 is taken to be about the rounds.
 - **Did a player who only has byes with points ever come?** The report can't say, so they stay.
-- **Should a report that asks for other scoring be refused?** A win and a pairing-allocated bye are
-  always worth one point, even if an XXS line says 3-1-0. `clean` keeps that line and rewrites the
-  points. The only warning is about wrong totals, so there's none if the points columns are blank.
 - **Should a bye for a later round already count in its player's points?** It does, so standings in
   mid-tournament include it. The alternative is to rank on the paired rounds alone.
 - **Should the report's 092 line choose the system?** It's ignored, so a round robin is ranked as a
@@ -26,6 +23,7 @@
 4. A bye or a forfeit never counts as a played game, and never turns into one.
 5. Renumbering never changes who met whom, and nobody who played or scored is removed.
 6. The director's own report is never overwritten, unless the shell redirects the output to it.
+7. A report whose XXS line asks for other scoring is never passed, ranked or rewritten.
 
 ## Other rules
 - A column is a character. A file that isn't UTF-8 is read a byte to a column, shown as Latin-1,
@@ -37,6 +35,8 @@
   and each such line is listed. So does a line of an unknown kind that has rounds in it, or only
   spaces and stray marks before its `001`. To leave a player's line out, begin it with `###`. One
   with a mistyped code and no rounds is taken for another kind of line.
+- An XXS line is one whose first three characters are `XXS`, so one that's indented or in small
+  letters isn't read for scoring. Like the points column, a value has at most four characters.
 - A line that stops early is blank in the later rounds.
 - A repair never parts two players who name each other, and never leaves a player without an
   opponent while another line names them. One that makes a points column add up is listed first.

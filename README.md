@@ -43,6 +43,17 @@ a report that can't be read, and 3 if the output couldn't be written.
 | forfeit | `+` `-` | `+`/`-` or `-`/`-`, with opposite colors or none. It may instead have no opponent and no color |
 | bye | `F` or `U` (1 point), `H` (½), `Z` or blank (0) | no opponent and no color |
 
+## Scoring
+Only 1-½-0 scoring is supported. Each word after `XXS` on an XXS line has to be `CODE=VALUE`, with a
+code in capitals and its value below, written in any way that the points column allows. Any other
+word makes the report unreadable. No other kind of line is read for scoring.
+
+| Value | Codes |
+|-|-|
+| 1 | `W`, `WW`, `BW`, `FW`, `FPB`, `PAB` |
+| 0.5 | `D`, `WD`, `BD`, `HPB` |
+| 0 | `L`, `WL`, `BL`, `FL`, `ZPB` |
+
 ## Tiebreaks
 `--tiebreaks` takes a list in order, or `none`. The default is `BH-C1,BH,SB`, or `DE,WIN,SB` with
 `--system round-robin`. Players who are still tied share a rank.
@@ -106,6 +117,8 @@ and doesn't cover the rank column, the standings or the other lines.
   model's random tournaments have late entries, withdrawals and each way to write a forfeit. A line
   that's wrapped, has slipped or has a mistyped code is refused, or keeps its rounds. NOTES.md has
   the exceptions.
+- That an XXS line with another value for any code is refused, and that the usual values change no
+  answer.
 - Grouping and wording the conflicts and repairs. On random reports, each printed repair is typed in
   at its line and column, and the report is checked again.
 - That no repair is missed, against a search through every field.

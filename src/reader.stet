@@ -10,6 +10,7 @@ pub data Unreadable { messages: List<Text> }
 type BadField { column: Int, message: Text }
 
 const byte_order_mark = "\u{feff}"
+const scoring_code = "XXS"
 
 pub fn read_report(contents: [u8]) -> Report {
   (encoding, text) = decode(contents.strip_prefix(byte_order_mark) else contents)
@@ -52,6 +53,7 @@ fn add_line(edit report: Report, line: Str, line_number: Int) {
   edit players = report.tournament.players
   if not line.starts_with(layout.player_code) {
     other = OtherLine { line_number, text: line }
+    if other.code() == scoring_code { refuse_other_scoring(line) }
     if other.kind() is :unknown { refuse_damaged_player(line) }
     edit others = if players.is_empty() { report.frame.header } else { report.frame.footer }
     others.push(other)
@@ -67,6 +69,41 @@ fn add_line(edit report: Report, line: Str, line_number: Int) {
   }
 
   players[number] = player
+}
+
+// A scoring line says what results are worth, as in "XXS WW=1 PAB=0.5". It may only repeat the
+// values that the standings use.
+fn refuse_other_scoring(line: Str) {
+  var rest = line.trim_prefix(scoring_code).trim_start()
+  while rest.words().first() is some(word) {
+    if not is_usual_scoring(word) {
+      fail BadField {
+        column: line.char_count() - rest.char_count() + 1,
+        message: "{scoring_code} has \"{word}\", but only 1-½-0 scoring is supported",
+      }
+    }
+
+    rest = rest[word.size..].trim_start()
+  }
+}
+
+fn is_usual_scoring(word: Str) -> Bool {
+  (code, some(value)) = word.cut('=') else return false
+  outcome_named(code) is some(outcome) and parse_points(value) == outcome.half_points
+}
+
+// Where a code has a color, it comes first.
+table outcome_named(code: Str) -> Outcome? {
+  "W" or "WW" or "BW" => :win
+  "D" or "WD" or "BD" => :draw
+  "L" or "WL" or "BL" => :loss
+  "FW"                => :forfeit_win
+  "FL"                => :forfeit_loss
+  "FPB"               => :full_bye
+  "PAB"               => :pairing_bye
+  "HPB"               => :half_bye
+  "ZPB"               => :zero_bye
+  else                => none
 }
 
 // Taking a player's line, or a piece of one, for some other kind would leave it out of the
@@ -164,9 +201,7 @@ fn check_gaps(line: [Char], columns: [Int]) {
 fn check_for_slipped_points(line: [Char]) {
   span = Span { first: layout.rating_span.first, last: layout.details_span.last }
   for word in span.of(line).words() {
-    if word.has('.')
-        and word.size <= layout.points_span.width()
-        and parse_points(word) is not none {
+    if word.has('.') and parse_points(word) is not none {
       fail BadField {
         column: layout.points_span.first,
         message: "the points, {word}, come before this column, so the line has slipped",
@@ -189,7 +224,9 @@ fn read_points(line: [Char]) -> HalfPoints? {
     else fail unexpected(line, layout.points_span, "whole or half points, such as 3.5")
 }
 
+// Accepts just what the points column can hold.
 fn parse_points(text: Str) -> HalfPoints? {
+  if text.size > layout.points_span.width() { return none }
   (whole, fraction) = text.cut('.')
   halves = match fraction else "0" {
     "0" | "00" => 0

@@ -137,3 +137,31 @@ test "other lines are kept, even if they're a little like a player's" {
   expect read_report("{full_line}\n{line}").frame.footer
     == [OtherLine { line_number: 2, text: line }]
 }
+
+test "an XXS line is refused at its first word that isn't a usual value" {
+  word = each(
+    "W",
+    "W=",
+    "=1",
+    "w=1",
+    "X=0",
+    "W=1=1",
+    "W=1,D=0.5",
+    "D=.5",
+    "D=½",
+    "L=-0",
+    "W=1.000",
+    "W=00001",
+    "W=9223372036854775807",
+  )
+  expect messages_for("XXS  WW=1\t{word} D=1\n{full_line}")
+    == ["line 1, column 11: XXS has \"{word}\", but only 1-½-0 scoring is supported"]
+}
+
+test "an XXS line is listed with the other lines that can't be read" {
+  expect messages_for("001\nXXSW=3\n{overtyped(97, "x")}") == [
+    "line 1, column 5: expected a start number, but found \"    \"",
+    "line 2, column 4: XXS has \"W=3\", but only 1-½-0 scoring is supported",
+    "line 3, column 97: expected a color (w, b or -), but found \"x\"",
+  ]
+}
