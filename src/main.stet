@@ -25,6 +25,21 @@ claim before io.save_or_print(out, _) {
   }
 }
 
+const standard_output: Path = "/dev/stdout"
+
+// Apart from that and the help, there's one way to print. It's never used on a report that was
+// read by name, unless that's something like a terminal, which keeps nothing.
+claim never uses Stdout except [print, io.save_or_print, cli.read, cli.report]
+
+claim before print(_) {
+  load returned _ and every load(input) returned _ {
+    if input is some(source) {
+      io.is_same_file(source, standard_output) returned false
+        or (any io.stat(path) returned found { path == standard_output and found?.kind != :file })
+    }
+  }
+}
+
 // Checks a chess tournament report in FIDE's fixed-column layout (TRF16).
 type Command =
   | check(report: cli.FileOrDash)  // list the conflicts, with repairs, and the wrong totals
