@@ -22,7 +22,10 @@
 3. Scores are exact, in half points, and nobody ranks below a player with fewer points.
 4. A bye or a forfeit never counts as a played game, and never turns into one.
 5. Renumbering never changes who met whom, and nobody who played or scored is removed.
-6. The director's own report is never overwritten, unless the shell redirects the output to it.
+6. The director's own report is never overwritten, and no command's output is added to the report
+   that it was given by name. But a single `>` empties the file before the program starts, standard
+   error isn't covered, and neither is a report that's read from `-`. `--help` runs no command, so
+   its text goes wherever it's sent.
 7. A report whose XXS line asks for other scoring is never passed, ranked or rewritten.
 
 ## Other rules

@@ -27,6 +27,12 @@ standings with their tiebreak scores as `###` comment lines. Without `--out`, it
 The exit code is 0 if all is well, 1 if the report needs correcting, 2 for a wrong command line or
 a report that can't be read, and 3 if the output couldn't be written.
 
+If standard output is the report itself, under any name or link, as in `clean in.trf >> in.trf`, a
+command prints nothing there, says why and exits with 2. `clean --out` to another file still works.
+But a single `>` empties the file before the program starts, standard error isn't covered, and
+neither is a report that's read from `-`. `--help` runs no command, so its text goes wherever it's
+sent.
+
 ## A player's line
 | Columns | Field |
 |-|-|
@@ -104,7 +110,9 @@ These hold for every tournament, once its lines have been read.
   the lines still agree.
 - **Commands.** `standings` ranks the tournament that it read. `clean` writes the one that it read,
   or with `--remove-no-shows`, what's left of it. The program's only write to a file comes after the
-  system has said that it isn't the report that was read. That doesn't cover `>` or `>>` in a shell.
+  system has said that it isn't the report that was read. If the report was given by name, a
+  command only prints after the system has said that standard output isn't that report, or isn't a
+  regular file.
 
 ## What's checked on every run
 Before `clean` writes anything, it reads its own output back. It stops with exit code 1 unless that
@@ -126,6 +134,7 @@ and doesn't cover the rank column, the standings or the other lines.
   model. They haven't been compared with another program's. Apart from `DE`, a bye for a later round
   changes nobody else's.
 - Renumbering team lines, however they're padded, reading the command line, and the exit codes.
-- That `--out` is written completely or not at all, and that a link to the report is refused.
+- That `--out` is written completely or not at all. That a link to the report is refused, as `--out`
+  or as standard output, and that other files and pipes aren't.
 - Size: 9,999 players and 99 rounds take under a second. With a conflict in every entry, `check`
   takes about two seconds and 600 MB.

@@ -90,10 +90,31 @@ fn main() -> u8 {
 }
 
 fn run(command: Command) -> Status {
+  if command.report_at_risk() is some(path) { refuse_printing_to(path) }
+
   match command {
     :check(file) => check(load(file.path()))
     :standings(file, ranking) => print_standings(file, ranking.rules())
     :clean(file, cleaning) => clean(file, cleaning)
+  }
+}
+
+// Returns the report's path, if it has one and the command prints.
+fn Command.report_at_risk(self) -> Path? {
+  match self {
+    :check(file) | :standings(file, _) => file.path()
+    :clean(file, cleaning) => if cleaning.out is none { file.path() } else { none }
+  }
+}
+
+// A terminal or a pipe can be both the input and the output, so only a regular file is refused.
+fn refuse_printing_to(report: Path) {
+  {
+    if io.stat(standard_output)?.kind == :file and io.is_same_file(report, standard_output) {
+      fail stop(:bad_input, "standard output can't be the report itself")
+    }
+  } catch io.Error(e) {
+    fail stop(:bad_input, "{e}")
   }
 }
 
