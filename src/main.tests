@@ -194,3 +194,25 @@ test "an XXS line that asks for 1-½-0 is accepted, and copied" with scenarios {
     expect run_command("clean in.trf").stdout.starts_with(header)
   })
 }
+
+test "a player with a mistyped code and no rounds yet doesn't vanish" with scenarios {
+  with_report("{quad}OO1    5      {"Egan".pad_end(34)}1800\n", () => {
+    expect run_command(each("check in.trf", "standings in.trf", "clean in.trf")) == CommandResult {
+      exit_code: 2,
+      stderr: "trfcheck: line 5, column 1: this looks like a player's line, but doesn't begin with 001\n",
+    }
+  })
+}
+
+test "a comment, or another kind of line about a player, isn't taken for one" with scenarios {
+  others = """
+    XXA    1  1.0  1.0  0.0
+    XXP 2 3
+    ###    5      Egan                              1800
+    NAT    2      Bell                              1650
+
+    """
+  with_report(each(quad + others, others + quad), () => {
+    expect run_command("check in.trf") == quad_passed
+  })
+}
