@@ -1,9 +1,9 @@
 // Damages the layout of a random report, as an editor or a mail program might. The reader may
 // refuse it, but if it doesn't, everyone's rounds have to be what they were.
 import random
-import ./entries { Entry }
+import ./entries { Entry, Number }
 import ./reader
-import ./samples { names, player_line }
+import ./samples { messages_for, names, player_line }
 import ./sheets { random_rows, rounds_text, worth }
 
 fn random_lines(edit rng: random.Rng) -> List<Text> {
@@ -44,6 +44,28 @@ test "no round is lost to a slip at the start of a line" (seed: u64) {
     expect_refused_or_unharmed(lines, line => "{line[..at]}{stray}{line[at..]}")
     expect_refused_or_unharmed(lines, line => "{line[..at]}{stray}{line[at + 1..]}")
     expect_refused_or_unharmed(lines, line => "{line[..at]}{line[at + 1..]}")
+  }
+}
+
+test "no player is lost to a mistyped code, even one with no rounds yet" (
+  seed: u64,
+  number: Number,
+) {
+  var rng = random.new(seed)
+  var lines = random_lines(edit rng)
+  late_number = max(number, lines.size + 1)
+  name = each("Egan", "Иванов", "李", "{"É".pad_start(33)}")
+  line = player_line(late_number, name, "")
+  position = rng.below(lines.size + 1)
+  lines.insert(position, line)
+  expect reader.read_report(lines.join("")).tournament.players.has(late_number)
+
+  for at in 0..3 {
+    for typed in strays.char_list() {
+      lines[position] = "{line[..at]}{typed}{line[at + 1..]}"
+      messages = messages_for(lines.join(""))
+      expect messages.size == 1 and messages[0].starts_with("line {position + 1}, column 1: ")
+    }
   }
 }
 

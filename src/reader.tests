@@ -1,11 +1,6 @@
-import ./samples { player_line, report_text, tournament_of }
+import ./samples { messages_for, player_line, report_text, tournament_of }
 
 const full_line = "001   12 wWGM Hale, Ingrid                      2311 NOR     1503014 1990/11/30  1.5    3  0007 w 1     9 B d"
-
-fn messages_for(text: Str) -> List<Text> {
-  _ = read_report(text) catch e { return e.messages }
-  []
-}
 
 // Returns `full_line` with some text written over it.
 fn overtyped(column: Int, text: Str) -> Text {

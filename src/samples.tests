@@ -20,3 +20,9 @@ pub fn report_text(lines: [Str]) -> Text {
 pub fn tournament_of(lines: [Str]) -> Tournament {
   reader.read_report(report_text(lines)).tournament
 }
+
+// Returns why the report can't be read, or nothing if it can.
+pub fn messages_for(text: Str) -> List<Text> {
+  _ = reader.read_report(text) catch e { return e.messages }
+  []
+}
