@@ -36,8 +36,11 @@
   none. Letters in a color or a result may be in either case.
 - Text between fields, a repeated start number or a malformed field makes the report unreadable,
   and each such line is listed. So does a line of an unknown kind that has rounds in it, or only
-  spaces and stray marks before its `001`. To leave a player's line out, begin it with `###`. One
-  with a mistyped code and no rounds is taken for another kind of line.
+  spaces and stray marks before its `001`. To leave a player's line out, begin it with `###`.
+- A line of an unknown kind is also unreadable if columns 5-8 hold a start number that no player's
+  line has, and columns 15-47 hold a letter of any script. So a player with a mistyped code and no
+  rounds is still missed if they have no name or another player's number, or if the slip has moved
+  their number or name out of those columns, as `0001` does to a number of one digit.
 - An XXS line is one whose first three characters are `XXS`, so one that's indented or in small
   letters isn't read for scoring. Like the points column, a value has at most four characters.
 - A line that stops early is blank in the later rounds.

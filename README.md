@@ -123,8 +123,8 @@ and doesn't cover the rank column, the standings or the other lines.
 ## What's only tested
 - Reading the file, and the layout of what's written, against examples and a plain model. The
   model's random tournaments have late entries, withdrawals and each way to write a forfeit. A line
-  that's wrapped, has slipped or has a mistyped code is refused, or keeps its rounds. NOTES.md has
-  the exceptions.
+  that's wrapped, has slipped or has a mistyped code is refused, or keeps its rounds. One whose code
+  was typed over is refused even if it has no rounds yet. NOTES.md has the exceptions.
 - That an XXS line with another value for any code is refused, and that the usual values change no
   answer.
 - Grouping and wording the conflicts and repairs. On random reports, each printed repair is typed in

@@ -1,4 +1,5 @@
 // Reads a report. It checks each line's layout, but not whether the lines agree.
+import unicode
 import ./entries { Color, Entry, HalfPoints, Number, Outcome, blank_entry }
 import ./layout { Field, Span }
 import ./report { Encoding, Frame, LineEnding, OtherLine, Report }
@@ -19,10 +20,12 @@ pub fn read_report(contents: [u8]) -> Report {
     tournament: Tournament { players: Map() },
   }
 
+  lines = text.replace("\r\n", "\n").replace("\r", "\n").lines()
+  numbers = player_numbers(lines)
   var messages = List<Text>()
-  for index, line in text.replace("\r\n", "\n").replace("\r", "\n").lines() {
+  for index, line in lines {
     line_number = index + 1
-    add_line(edit report, line, line_number) catch bad {
+    add_line(edit report, line, line_number, numbers) catch bad {
       messages.push("line {line_number}, column {bad.column}: {bad.message}")
     }
   }
@@ -49,12 +52,22 @@ fn line_ending_of(text: Str) -> LineEnding {
   }
 }
 
-fn add_line(edit report: Report, line: Str, line_number: Int) {
+// Includes the number of a player whose line has a mistake in some other field.
+fn player_numbers(lines: [Str]) -> Set<Number> {
+  Set.of(lines.filter(line => line.starts_with(layout.player_code)).filter_map(start_number_in))
+}
+
+fn start_number_in(line: Str) -> Number? {
+  span = layout.number_span
+  read_number(line.first_chars(span.last).char_list(), span, "a start number") catch _ { none }
+}
+
+fn add_line(edit report: Report, line: Str, line_number: Int, numbers: Set<Number>) {
   edit players = report.tournament.players
   if not line.starts_with(layout.player_code) {
     other = OtherLine { line_number, text: line }
     if other.code() == scoring_code { refuse_other_scoring(line) }
-    if other.kind() is :unknown { refuse_damaged_player(line) }
+    if other.kind() is :unknown { refuse_damaged_player(line, numbers) }
     edit others = if players.is_empty() { report.frame.header } else { report.frame.footer }
     others.push(other)
     return
@@ -108,7 +121,7 @@ table outcome_named(code: Str) -> Outcome? {
 
 // Taking a player's line, or a piece of one, for some other kind would leave it out of the
 // standings.
-fn refuse_damaged_player(line: Str) {
+fn refuse_damaged_player(line: Str, numbers: Set<Number>) {
   if line.cut_text("{layout.player_code} ") is (before, some(_))
       and not before.bytes.any(byte => byte.is_letter() or byte.is_digit()) {
     fail BadField {
@@ -125,6 +138,16 @@ fn refuse_damaged_player(line: Str) {
     fail BadField {
       column: 1,
       message: "this line has a player's rounds, but doesn't begin with 001",
+    }
+  }
+
+  // Other kinds of line have a start number and a name too, but they're about a known player.
+  if start_number_in(line) is some(number)
+      and not numbers.has(number)
+      and layout.name_span.of(line.char_list()).char_list().any(unicode.is_letter) {
+    fail BadField {
+      column: 1,
+      message: "this looks like a player's line, but doesn't begin with 001",
     }
   }
 }

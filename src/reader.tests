@@ -160,3 +160,23 @@ test "an XXS line is listed with the other lines that can't be read" {
     "line 3, column 97: expected a color (w, b or -), but found \"x\"",
   ]
 }
+
+test "a line is only taken for a player's if it has both a new start number and a name" {
+  line = each(
+    "NAT   12      Hale",
+    "NAT 0012      Hale",
+    "NAT    0      Egan",
+    "NAT   5x      Egan",
+    "NAT    5      1800 ½ - ?",
+    "NAT    5 mWIMx{" ".repeat(33)}x",
+    "013    5      Egan",
+  )
+  expect messages_for(each("{line}\n{full_line}", "{full_line}\n{line}")) == []
+}
+
+test "a mistyped code is listed in order, and a line about an unreadable player isn't" {
+  expect messages_for("NAT   12      Hale\nOO1 0005      Egan\n{overtyped(97, "x")}") == [
+    "line 2, column 1: this looks like a player's line, but doesn't begin with 001",
+    "line 3, column 97: expected a color (w, b or -), but found \"x\"",
+  ]
+}
