@@ -132,7 +132,8 @@ and doesn't cover the rank column, the standings or the other lines.
 - That no repair is missed, against a search through every field.
 - The scores for `DE`, `BH`, `BH-C1`, `BH-M1`, `SB` and `PS`, against hand-worked cases and the
   model. They haven't been compared with another program's. Apart from `DE`, a bye for a later round
-  changes nobody else's.
+  changes nobody else's. `DE` is also tried first, on random ties in which each player has met
+  another but not all have met.
 - Renumbering team lines, however they're padded, reading the command line, and the exit codes.
 - That `--out` is written completely or not at all. That a link to the report is refused, as `--out`
   or as standard output, and that other files and pipes aren't.

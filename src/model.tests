@@ -166,6 +166,45 @@ test "a clean report is the model's" (seed: u64, is_swiss: Bool, removes: Bool) 
   })
 }
 
+// Whether someone is in a tie where each has met another, but not all have met.
+fn Sheet.has_partly_met_tie(self) -> Bool {
+  players = List.filled_by(@rows.size, index => Int(index))
+  players.any(player => {
+    tied = players.filter(other => @points(other) == @points(player))
+    counts = tied.map(a => tied.count(b => @rows[a].any(cell => @met(cell) == b)))
+    not counts.has(0) and counts.any(count => count < tied.size - 1)
+  })
+}
+
+// Few draws have such a tie, and an earlier tiebreak would usually split it.
+test "DE is the model's when it comes first, in a tie that has only partly met" (
+  seed: u64,
+  is_swiss: Bool,
+) with scenarios {
+  var rng = random.new(seed)
+  var sheet = Sheet(random_rows(edit rng), is_swiss)
+  while not sheet.has_partly_met_tie() { sheet = Sheet(random_rows(edit rng), is_swiss) }
+
+  numbers = List.filled_by(sheet.rows.size, index => index + 1)
+  input = numbers
+    .map(number => {
+      player_line(number, names[number - 1], rounds_text(sheet.rows[number - 1], numbers))
+    })
+    .join("")
+  keys = sheet.keys(["DE"])
+
+  scenarios.run(program.main, autostart: false, () => {
+    system = if is_swiss { "swiss" } else { "round-robin" }
+    lines = run_command("standings - --system {system} -t DE", input).stdout.lines()
+    standings = lines.map(line => line.words().list())
+    for index, key in keys {
+      row = standings.first_where(words => words[2] == names[index]) else panic("a row is missing")
+      expect row[0] == "{1 + keys.count(other => other > key)}"
+      expect row[3..].filter_map(word => word.to_float()) == key
+    }
+  })
+}
+
 test "a team keeps the same people, in board order" (seed: u64, is_first: Bool) with scenarios {
   var rng = random.new(seed)
   rows = random_rows(edit rng)

@@ -89,6 +89,28 @@ test "direct encounter separates players only if all of them have met" {
   expect standings_of(with_unplayed_rounds, "DE").lines()[1..4].all(line => line.ends_with("0.0"))
 }
 
+// Bob has met Ann and Cy, but those two haven't met.
+test "it isn't enough for each tied player to have met one of the others" {
+  lines: List<Str> = [
+    "0002 w 1  0004 b 0",
+    "0001 b 0  0003 w 1",
+    "0005 w 1  0002 b 0",
+    "0006 w 1  0001 w 1",
+    "0003 b 0  0006 w =",
+    "0004 b 0  0005 b =",
+  ]
+  expect standings_of(lines, "DE") == """
+    Rank  No.  Name  Points   DE
+       1    4  Di       2.0  0.0
+       2    1  Ann      1.0  0.0
+       2    2  Bob      1.0  0.0
+       2    3  Cy       1.0  0.0
+       5    5  Ed       0.5  0.5
+       5    6  Flo      0.5  0.5
+
+    """
+}
+
 test "a report with no rounds yet has standings" {
   expect standings_of([""], "BH-M1,DE").lines()[1] == "   1    1  Ann      0.0    0.0  0.0"
 }
