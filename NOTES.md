@@ -1,24 +1,13 @@
 # Notes
 
 ## Open questions
-- **Which layout?** SPEC.md names none. This reads FIDE's Tournament Report File (TRF16), which fits
-  its description. FIDE's documents weren't at hand, so the columns and the tiebreak rules were
-  written from memory, and README.md spells them out for an arbiter to compare.
-- **Are 0-0 and ½-0 compatible results?** An arbiter can award them as a penalty, but they're far
-  more often a slip, so they're conflicts. A report with a real one can't be ranked.
-- **Does a repair spoil a points column that added up?** Changing a result changes the line's sum,
-  so the column may then need correcting too. Such a repair is still suggested, since the points are
-  often added up from the mistyped result. So rule 2 is taken to be about the rounds.
-- **Did a player who only has byes with points ever come?** The report can't say, so they stay.
-- **Should a bye for a later round already count in its player's points?** It does, so standings in
-  mid-tournament include it. The alternative is to rank on the paired rounds alone.
-- **Should the report's 092 line choose the system?** It's ignored, so a round robin is ranked as a
-  Swiss unless `--system round-robin` is given.
+None.
 
 ## Rules that must always hold
 1. A report is ranked or rewritten only if every played game is on both players' lines, with
    opposite colors and compatible results. A report whose lines agree has no conflicts.
 2. A suggested repair changes one field, settles its conflict, and spoils nothing that was right.
+   This is about the rounds, so a repair may leave a points column to correct.
 3. Scores are exact, in half points, and nobody ranks below a player with fewer points.
 4. A bye or a forfeit never counts as a played game, and never turns into one.
 5. Renumbering never changes who met whom, and nobody who played or scored is removed.
@@ -29,6 +18,11 @@
 7. A report whose XXS line asks for other scoring is never passed, ranked or rewritten.
 
 ## Other rules
+- The layout is FIDE's Tournament Report File (TRF16).
+- 0-0 and ½-0 are conflicts, even if an arbiter awarded them as a penalty.
+- A player whose only points are from byes isn't a no-show, and stays.
+- A bye for a later round counts in its player's points, so standings in mid-tournament include it.
+- Only `--system` chooses the system, whatever the report's 092 line says.
 - A column is a character. A file that isn't UTF-8 is read a byte to a column, shown as Latin-1,
   and written back with the same bytes. A UTF-8 file that was padded by bytes is refused. But a line
   that has slipped by exactly a whole round is only noticed by its points, written as in `2.0`.

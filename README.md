@@ -137,5 +137,7 @@ and doesn't cover the rank column, the standings or the other lines.
 - Renumbering team lines, however they're padded, reading the command line, and the exit codes.
 - That `--out` is written completely or not at all. That a link to the report is refused, as `--out`
   or as standard output, and that other files and pipes aren't.
+- The columns and the tiebreak rules were written from memory, and haven't been compared with FIDE's
+  documents.
 - Size: 9,999 players and 99 rounds take under a second. With a conflict in every entry, `check`
   takes about two seconds and 600 MB.
