@@ -1,21 +1,28 @@
 # Notes
 
 ## Open questions
-None.
+- When a slipped line has "exactly one move", does a move that isn't allowed count against it? Taken
+  as no: one that would overwrite an entry, or push one out of the rounds, isn't a rival. Otherwise
+  the second half of a double round robin could never be moved, since it also fits on the first.
 
 ## Rules that must always hold
-1. A report is ranked or rewritten only if every played game is on both players' lines, with
-   opposite colors and compatible results. A report whose lines agree has no conflicts.
+1. A report is ranked or cleaned, or a corrected copy written, only if every played game is then on
+   both players' lines, with opposite colors and compatible results. A report whose lines agree has
+   no conflicts.
 2. A suggested repair changes one field, settles its conflict, and spoils nothing that was right.
    This is about the rounds, so a repair may leave a points column to correct.
 3. Scores are exact, in half points, and nobody ranks below a player with fewer points.
-4. A bye or a forfeit never counts as a played game, and never turns into one.
+4. A bye or a forfeit never counts as a played game, and never turns into one. Filling a blank, or
+   following a ruling, isn't turning one into a game.
 5. Renumbering never changes who met whom, and nobody who played or scored is removed.
 6. The director's own report is never overwritten, and no command's output is added to the report
    that it was given by name. But a single `>` empties the file before the program starts, standard
    error isn't covered, and neither is a report that's read from `-`. `--help` runs no command, so
    its text goes wherever it's sent.
 7. A report whose XXS line asks for other scoring is never passed, ranked or rewritten.
+8. Without a ruling, `repair` changes no game or forfeit on which both lines agree, and no result
+   that the director wrote is changed or lost.
+9. A corrected copy has no conflicts, obeys every ruling, and differs from the report only as listed.
 
 ## Other rules
 - The layout is FIDE's Tournament Report File (TRF16).
@@ -54,3 +61,14 @@ None.
   who isn't in the report, or for an unknown kind of line, such as XXP, that may hold start numbers.
   So is a team whose name ends in a digit that could be a member's number. To be taken for part of
   the name, it has to end before column 35, and the first member has to be in columns 37-40.
+- For `repair`, the report's rounds are those that `check` counts in it, before any line is moved.
+- A line ends at its last entry that isn't blank, so a move may take its entries past one that
+  stays. A player who names themselves, or a number that nobody has, isn't named back.
+- Rulings come after the moves, so they're about the rounds that the entries have been moved to.
+- `--set` may be given more than once, and there may be spaces around a ruling. An empty ruling is
+  malformed, and one that's repeated gives its players a second entry.
+- An entry that two steps change is listed for each. If it ends up as it was, it keeps its bytes. A
+  ruling that a line already follows isn't listed for that line, but still protects its entry.
+- A line that `repair` changes loses its trailing tabs as well as its spaces.
+- If conflicts remain, `repair` prints all that `check` would say of the report as far as it was
+  repaired, with the wrong totals. That may suggest changing an entry that a ruling set.
