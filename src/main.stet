@@ -20,7 +20,7 @@ claim never uses files except [files.read, save]
 claim never uses files except [files.read, io.save_or_print]
 
 claim before io.save_or_print(out, _) {
-  load returned _ and every load(input) returned _ {
+  read_input returned _ and every read_input(input) returned _ {
     out is some(target) and input is some(source) and io.is_same_file(target, source) returned false
   }
 }
@@ -32,7 +32,7 @@ const standard_output: Path = "/dev/stdout"
 claim never uses Stdout except [print, io.save_or_print, cli.read, cli.report]
 
 claim before print(_) {
-  load returned _ and every load(input) returned _ {
+  read_input returned _ and every read_input(input) returned _ {
     if input is some(source) {
       io.is_same_file(source, standard_output) returned false
         or (any io.stat(path) returned found { path == standard_output and found?.kind != :file })
@@ -46,6 +46,7 @@ type Command =
   | standings(report: cli.FileOrDash, Ranking)  // print the standings
   // write the report again, with its points, ranks and standings
   | clean(report: cli.File, Cleaning)
+  | repair(report: cli.File, Repairing)  // write a copy with the conflicts settled
 
 data Ranking {
   system: System = :swiss,  // how the players were paired
@@ -59,6 +60,10 @@ data Cleaning {
   out: cli.File?,           // where to write, in place of standard output
 }
 
+data Repairing {
+  out: cli.File?,  // where to write, in place of standard output
+}
+
 Command is cli.Cli
 
 Cleaning is cli.Cli {
@@ -66,6 +71,7 @@ Cleaning is cli.Cli {
 }
 
 Ranking is cli.Cli { system as "--system", tiebreaks as "-t --tiebreaks LIST" }
+Repairing is cli.Cli { out as "-o --out FILE" }
 
 table Status | exit_code: u8 {
   ok         | 0
@@ -96,6 +102,7 @@ fn run(command: Command) -> Status {
     :check(file) => check(load(file.path()))
     :standings(file, ranking) => print_standings(file, ranking.rules())
     :clean(file, cleaning) => clean(file, cleaning)
+    :repair(file, repairing) => repair(file, repairing)
   }
 }
 
@@ -104,6 +111,7 @@ fn Command.report_at_risk(self) -> Path? {
   match self {
     :check(file) | :standings(file, _) => file.path()
     :clean(file, cleaning) => if cleaning.out is none { file.path() } else { none }
+    :repair(file, repairing) => if repairing.out is none { file.path() } else { none }
   }
 }
 
@@ -148,7 +156,7 @@ fn clean(file: cli.File, cleaning: Cleaning) -> Status {
       }
   }
 
-  claim before save(_, contents, _) {
+  claim before save(_, contents, _, _) {
     last writer.write_report returned written and contents == written
   }
 
@@ -171,7 +179,25 @@ fn clean(file: cli.File, cleaning: Cleaning) -> Status {
   }
 
   if cleaning.out is some(out) {
-    save(out.path(), contents, source: file.path())
+    save(out.path(), contents, source: file.path(), title: "the clean report")
+  } else {
+    print(contents)
+  }
+
+  :ok
+}
+
+fn repair(file: cli.File, repairing: Repairing) -> Status {
+  contents = read_input(file.path())
+  tournament = parse(contents).tournament
+  agreed = Agreed.of(tournament) else {
+    io.print_error(findings.check(tournament).text.trim_end())
+    return :faulty
+  }
+
+  print_messages(findings.wrong_totals(agreed.tournament))
+  if repairing.out is some(out) {
+    save(out.path(), contents, source: file.path(), title: "the corrected copy")
   } else {
     print(contents)
   }
@@ -226,21 +252,25 @@ fn accept(take tournament: Tournament) -> Agreed {
   agreed
 }
 
-// Reads standard input if there's no path.
-fn load(path: Path?) -> Report {
-  contents = io.reader_or_stdin(path).read_all() catch e { fail stop(:bad_input, "{e}") }
+fn load(path: Path?) -> Report { parse(read_input(path)) }
 
+// Reads standard input if there's no path.
+fn read_input(path: Path?) -> List<u8> {
+  io.reader_or_stdin(path).read_all() catch e { fail stop(:bad_input, "{e}") }
+}
+
+fn parse(contents: [u8]) -> Report {
   reader.read_report(contents) catch e { fail Stop { status: :bad_input, messages: e.messages } }
 }
 
-fn save(path: Path, contents: [u8], source: Path) {
+fn save(path: Path, contents: [u8], source: Path, title: Str) {
   claim before io.save_or_print(_, _) { io.is_same_file(path, source) returned false }
 
   {
     if io.is_same_file(path, source) { fail stop(:bad_input, "--out can't be the report itself") }
     io.save_or_print(path, add => add(contents))
   } catch io.Error(e) {
-    fail stop(:not_saved, "the clean report wasn't saved: {e}")
+    fail stop(:not_saved, "{title} wasn't saved: {e}")
   }
 }
 

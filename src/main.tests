@@ -76,18 +76,20 @@ test "clean corrects the totals, so that its report passes check" with scenarios
 }
 
 test "the report itself is never overwritten" with scenarios {
+  command = each("clean", "repair")
   text = report_text(["0000 - H"])
   with_report(text, () => {
-    expect run_command("clean in.trf --out ./in.trf")
+    expect run_command("{command} in.trf --out ./in.trf")
       == CommandResult { exit_code: 2, stderr: "trfcheck: --out can't be the report itself\n" }
     expect read_file("in.trf") == text
   })
 }
 
 test "whatever fails, the output is the old file or the new one" with scenarios {
+  command = each("clean", "repair")
   with_report(report_text(["0000 - H"]), () => {
     write_file("out.trf", "an earlier report")
-    check_all_or_nothing("clean in.trf --out out.trf")
+    check_all_or_nothing("{command} in.trf --out out.trf")
   })
 }
 
@@ -171,14 +173,14 @@ const quad_passed = CommandResult {
 }
 
 test "a report that asks for other scoring isn't passed, ranked or rewritten" with scenarios {
-  command = each("check in.trf", "standings in.trf", "clean in.trf", "clean in.trf -o out.trf")
+  command = each("check", "standings", "clean", "clean -o out.trf", "repair", "repair -o out.trf")
   (text, place, word) = each(
     ("012 Club Quad\nXXS WW=3 BW=3 WD=1 BD=1\n{quad}", "line 2, column 5", "WW=3"),
     ("{quad}XXS WW=1 BW=1 PAB=0.5\n", "line 5, column 15", "PAB=0.5"),
     ("XXS 3-1-0\n{quad}", "line 1, column 5", "3-1-0"),
   )
   with_report(text, () => {
-    expect run_command(command) == CommandResult {
+    expect run_command("{command} in.trf") == CommandResult {
       exit_code: 2,
       stderr: "trfcheck: {place}: XXS has \"{word}\", but only 1-½-0 scoring is supported\n",
     }
@@ -214,5 +216,31 @@ test "a comment, or another kind of line about a player, isn't taken for one" wi
     """
   with_report(each(quad + others, others + quad), () => {
     expect run_command("check in.trf") == quad_passed
+  })
+}
+
+test "repair copies a report with no conflicts, and points out its wrong totals" with scenarios {
+  text = "062 9\r\n" + player_line(1, "Ann", "     - h", points: "4.0")
+  stderr = "trfcheck: line 2, column 81: #1 Ann has 4.0 points, but the results add up to 0.5\n"
+  with_report(text, () => {
+    expect run_command("repair in.trf") == CommandResult { stdout: text, stderr }
+    expect run_command("repair in.trf -o out.trf") == CommandResult { stderr }
+    expect read_file("out.trf") == text
+  })
+}
+
+test "repair lists the conflicts that remain, and writes no copy" with scenarios {
+  with_report(report_text(["0002 w 1", "0001 b 1"]), () => {
+    expect run_command(each("repair in.trf", "repair in.trf -o out.trf"))
+      == CommandResult { exit_code: 1, stderr: run_command("check in.trf").stdout }
+    expect read_file("out.trf") is none
+  })
+}
+
+test "output that can't be saved exits with 3" with scenarios {
+  (command, title) = each(("clean", "the clean report"), ("repair", "the corrected copy"))
+  with_report(quad, () => {
+    run = run_command("{command} in.trf -o missing/out.trf")
+    expect run.exit_code == 3 and run.stderr.starts_with("trfcheck: {title} wasn't saved: ")
   })
 }

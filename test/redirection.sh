@@ -23,7 +23,7 @@ expect_refused() {
 }
 
 for report in sound faulty; do
-  for command in check standings clean; do
+  for command in check standings clean repair; do
     for name in in.trf ./in.trf soft.trf hard.trf; do
       expect_refused "$command $name >> in.trf"
       expect_refused "$command in.trf >> $name"
@@ -35,15 +35,17 @@ for report in sound faulty; do
 done
 
 report=sound
-expect_refused "clean in.trf --out /dev/stdout >> in.trf"
+for command in clean repair; do
+  expect_refused "$command in.trf --out /dev/stdout >> in.trf"
 
-# With --out, nothing goes to standard output, wherever that leads.
-"$PROGRAM" clean in.trf --out out.trf >> in.trf
-cmp in.trf sound
-"$PROGRAM" clean in.trf | cmp - out.trf
+  # With --out, nothing goes to standard output, wherever that leads.
+  "$PROGRAM" $command in.trf --out out.trf >> in.trf
+  cmp in.trf sound
+  "$PROGRAM" $command in.trf | cmp - out.trf
+done
 
 # Another file gets what a pipe does, even if it's a copy of the report.
-for command in check standings clean; do
+for command in check standings clean repair; do
   cp sound copy.trf
   "$PROGRAM" $command in.trf >> copy.trf
   "$PROGRAM" $command in.trf | cat sound - | cmp - copy.trf
