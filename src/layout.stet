@@ -41,6 +41,11 @@ pub fn Field.span(self, round: Size) -> Span {
   Span { first, last: first + @width - 1 }
 }
 
+// The columns of a round's three fields.
+pub fn entry_span(round: Size) -> Span {
+  Span { first: Field.opponent.span(round).first, last: Field.outcome.span(round).last }
+}
+
 pub fn round_gap_columns(round: Size) -> [Int; 4] {
   start = round_column(round, 0)
   [start + 1, start + 2, start + 7, start + 9]
@@ -53,4 +58,5 @@ pub fn rounds_within(columns: Size) -> Size {
 
 expect Field.all.map(field => field.span(0).first) == [92, 97, 99]
 expect Field.opponent.span(1) == Span { first: 102, last: 105 }
+expect entry_span(1) == Span { first: 102, last: 109 }
 expect [0, 89, 90, 99, 100].map(columns => rounds_within(columns)) == [0, 0, 1, 1, 2]

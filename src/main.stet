@@ -2,6 +2,7 @@
 import cli
 import io
 import ./agreement { Agreed }
+import ./copier
 import ./findings
 import ./no_shows
 import ./opposition { System }
@@ -189,17 +190,18 @@ fn clean(file: cli.File, cleaning: Cleaning) -> Status {
 
 fn repair(file: cli.File, repairing: Repairing) -> Status {
   contents = read_input(file.path())
-  tournament = parse(contents).tournament
-  agreed = Agreed.of(tournament) else {
-    io.print_error(findings.check(tournament).text.trim_end())
+  report = parse(contents)
+  agreed = Agreed.of(report.tournament) else {
+    io.print_error(findings.check(report.tournament).text.trim_end())
     return :faulty
   }
 
   print_messages(findings.wrong_totals(agreed.tournament))
+  written = copier.write_copy(contents, report, agreed)
   if repairing.out is some(out) {
-    save(out.path(), contents, source: file.path(), title: "the corrected copy")
+    save(out.path(), written, source: file.path(), title: "the corrected copy")
   } else {
-    print(contents)
+    print(written)
   }
 
   :ok

@@ -97,12 +97,12 @@ fn player_line(player: Player, placing: Placing) -> Text {
 
 fn align_right(text: Str, span: Span) -> Text { text.pad_start(span.width()) }
 
-fn entry_text(entry: Entry) -> Text {
+pub fn entry_text(entry: Entry) -> Text {
   text = entry.text()
   if entry == blank_entry { " ".repeat(text.size) } else { text }
 }
 
-fn encode(text: Str, encoding: Encoding) -> List<u8> {
+pub fn encode(text: Str, encoding: Encoding) -> List<u8> {
   match encoding {
     :utf8 => copy text.bytes
     // Only the standings can have a character outside Latin-1: the mark for an unprintable one.
