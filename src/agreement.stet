@@ -65,7 +65,7 @@ pub fn Fault.is_mutual(self) -> Bool {
   self is :colors_clash | :results_clash | :colors_and_results_clash
 }
 
-table results_match(mine: Outcome, theirs: Outcome) -> Bool {
+pub table results_match(mine: Outcome, theirs: Outcome) -> Bool {
   :win                          | :loss         => true
   :draw                         | :draw         => true
   :loss                         | :win          => true

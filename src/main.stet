@@ -3,12 +3,14 @@ import cli
 import io
 import ./agreement { Agreed }
 import ./copier
+import ./correction
 import ./findings
 import ./no_shows
 import ./opposition { System }
 import ./other_lines
 import ./reader
 import ./report { Frame, Report }
+import ./rulings
 import ./standings
 import ./tiebreaks { Rules, Tiebreak }
 import ./tournament { Tournament }
@@ -62,7 +64,8 @@ data Cleaning {
 }
 
 data Repairing {
-  out: cli.File?,  // where to write, in place of standard output
+  set: List<Text>,  // rulings, with commas: 3:5-7:1/0 for a game in round 3, or 2:6:H for a bye
+  out: cli.File?,   // where to write, in place of standard output
 }
 
 Command is cli.Cli
@@ -72,7 +75,7 @@ Cleaning is cli.Cli {
 }
 
 Ranking is cli.Cli { system as "--system", tiebreaks as "-t --tiebreaks LIST" }
-Repairing is cli.Cli { out as "-o --out FILE" }
+Repairing is cli.Cli { set as "--set LIST", out as "-o --out FILE" }
 
 table Status | exit_code: u8 {
   ok         | 0
@@ -191,8 +194,14 @@ fn clean(file: cli.File, cleaning: Cleaning) -> Status {
 fn repair(file: cli.File, repairing: Repairing) -> Status {
   contents = read_input(file.path())
   report = parse(contents)
-  agreed = Agreed.of(report.tournament) else {
-    io.print_error(findings.check(report.tournament).text.trim_end())
+  ruled = rulings.parse_lists(repairing.set, report.tournament) catch e {
+    fail stop(:bad_input, "the ruling \"{e.text}\" {e.reason}")
+  }
+
+  draft = correction.correct(report.tournament, ruled)
+  print_messages(draft.describe())
+  agreed = Agreed.of(draft.tournament) else {
+    io.print_error(findings.check(draft.tournament).text.trim_end())
     return :faulty
   }
 

@@ -1,6 +1,6 @@
 // These tests run the real main on a simulated machine.
 import server/scenarios { CommandResult, check_all_or_nothing, read_file, run_command, write_file }
-import ./samples { player_line, report_text }
+import ./samples { harbour, player_line, report_text }
 
 fn with_report(text: Str, scene: fn()) {
   scenarios.run(main, autostart: false, files: [("in.trf", text)], scene)
@@ -242,5 +242,35 @@ test "output that can't be saved exits with 3" with scenarios {
   with_report(quad, () => {
     run = run_command("{command} in.trf -o missing/out.trf")
     expect run.exit_code == 3 and run.stderr.starts_with("trfcheck: {title} wasn't saved: ")
+  })
+}
+
+test "rulings replace what the lines said, and each change is listed" with scenarios {
+  ruled = harbour
+    .replace("0006 b 0  0003 w 1", "0006 b 0  0003 w 0")
+    .replace("0001 b 0  0002 b 0", "0001 b 0  0002 b 1")
+    .replace("2.5                 0005", "2.5       0000 - H  0005")
+  with_report(harbour, () => {
+    run = run_command("repair in.trf --set {each("4:2-3:0/1,1:6:h", "4:2-3:0/1 --set 1:6:h")}")
+    expect run.exit_code == 0 and run.stdout == ruled
+    expect run.stderr.lines() == [
+      "trfcheck: round 4, #2 Bell, Ben: 0003 w 1 becomes 0003 w 0 (ruling)",
+      "trfcheck: round 4, #3 Cole, Cy: 0002 b 0 becomes 0002 b 1 (ruling)",
+      "trfcheck: round 1, #6 Frey, Flo: blank becomes 0000 - H (ruling)",
+      "trfcheck: line 3, column 81: #2 Bell, Ben has 2.5 points, but the results add up to 1.5",
+      "trfcheck: line 4, column 81: #3 Cole, Cy has 2.0 points, but the results add up to 3.0",
+      "trfcheck: line 7, column 81: #6 Frey, Flo has 2.5 points, but the results add up to 3.0",
+    ]
+  })
+}
+
+test "a wrong ruling is a wrong command line" with scenarios {
+  with_report(harbour, () => {
+    expect run_command("repair in.trf --set 4:2-3:0/1,4:3:H") == CommandResult {
+      exit_code: 2,
+      stderr: "trfcheck: the ruling \"4:3:H\" gives #3 a second entry in round 4\n",
+    }
+
+    expect run_command("repair in.trf --set ''").exit_code == 2
   })
 }

@@ -26,3 +26,15 @@ pub fn messages_for(text: Str) -> List<Text> {
   _ = reader.read_report(text) catch e { return e.messages }
   []
 }
+
+// The ticket's report, in which Frey entered in round 2.
+pub const harbour = """
+  012 Harbour Open
+  001    1      Ames, Ada                         2010                             3.0       0004 w 1  0002 b =  0003 w 1  0006 b =
+  001    2      Bell, Ben                         1950                             2.5       0005 b 1  0001 w =  0006 b 0  0003 w 1
+  001    3      Cole, Cy                          1880                             2.0       0000 - U  0004 b 1  0001 b 0  0002 b 0
+  001    4      Dunn, Di                          1790                             1.0       0001 b 0  0003 w 0  0005 w +  0005 b 0
+  001    5      Egan, Ed                          1700                             1.0       0002 w 0  0006 b 0  0004 b -  0004 w 1
+  001    6      Frey, Flo                                                          2.5                 0005 w 1  0002 w 1  0001 w =
+
+  """

@@ -18,6 +18,13 @@ pub fn Player.entry(self, round: Size) -> Entry {
   if round < @entries.size { @entries[round] } else { blank_entry }
 }
 
+// As when a line is read, it's left with no blanks at its end.
+pub fn Player.set_entry(edit self, round: Size, entry: Entry) {
+  @entries.grow_to(round + 1, blank_entry)
+  @entries[round] = entry
+  while @entries.last() == blank_entry { _ = @entries.pop() }
+}
+
 pub fn Player.points(self) -> HalfPoints {
   // Every claim about points relies on this. They come from the results, and nothing else.
   claim result == total_points(@entries)

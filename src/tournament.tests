@@ -18,4 +18,8 @@ test "a line that stops early is blank in the later rounds" {
   expect tournament.entry(1, 2) == blank_entry
   expect tournament.entry(3, 0) is none
   expect tournament.player(2).points() == 3
+
+  tournament.players[2].set_entry(1, blank_entry)
+  tournament.players[2].set_entry(2, blank_entry)
+  expect tournament.round_count() == 1
 }
