@@ -4,6 +4,7 @@ import ./findings
 import ./tournament { Tournament }
 
 pub table Step | title: Str {
+  slipped      | "slipped"
   ruling       | "ruling"
 }
 

@@ -274,3 +274,20 @@ test "a wrong ruling is a wrong command line" with scenarios {
     expect run_command("repair in.trf --set ''").exit_code == 2
   })
 }
+
+test "a late entry whose rounds have slipped is moved" with scenarios {
+  with_report(harbour.replace("2.5                 0005", "2.5       0005"), () => {
+    run = run_command("repair in.trf")
+    expect run.exit_code == 0 and run.stdout == harbour
+    expect run.stderr.lines() == [
+      "trfcheck: round 1, #6 Frey, Flo: 0005 w 1 becomes blank (slipped)",
+      "trfcheck: round 2, #6 Frey, Flo: 0002 w 1 becomes 0005 w 1 (slipped)",
+      "trfcheck: round 3, #6 Frey, Flo: 0001 w = becomes 0002 w 1 (slipped)",
+      "trfcheck: round 4, #6 Frey, Flo: blank becomes 0001 w = (slipped)",
+    ]
+
+    // A ruling comes after the move, so it fills the round that the move left blank.
+    expect run_command("repair in.trf --set 1:6:Z").stdout
+      == harbour.replace("2.5                 0005", "2.5       0000 - Z  0005")
+  })
+}
