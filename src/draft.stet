@@ -6,6 +6,7 @@ import ./tournament { Tournament }
 pub table Step | title: Str {
   slipped      | "slipped"
   ruling       | "ruling"
+  left_off     | "left off"
 }
 
 pub data Amendment { number: Number, round: Size, was: Entry, now: Entry, step: Step }

@@ -291,3 +291,34 @@ test "a late entry whose rounds have slipped is moved" with scenarios {
       == harbour.replace("2.5                 0005", "2.5       0000 - Z  0005")
   })
 }
+
+// Frey's line comes first. Bell has left off round 2, and Egan round 3.
+const untidy_harbour = """
+  012 Harbour Open
+  001    6      Frey, Flo                                                          2.5                 0005 w 1  0002 w 1  0001 w =
+  ### entered late
+  001    1      Ames, Ada                         2010                             3.0       0004 w 1  0002 b =  0003 w 1  0006 b ={"  "}
+  001    2      Bell, Ben                         1950                             2.5       0005 b 1  0006 b 0  0003 w 1
+  001    3      Cole, Cy                          1880                             2.0       0000 - u  0004 b 1  0001 b 0  0002 b 0
+  001    4      Dunn, Di                          1790                             1.0       0001 b 0  0003 w 0  0005 w +  0005 b 0
+  001    5      Egan, Ed                          1700                             1.0          2 W 0  0006 b 0            0004 w 1
+
+  """
+
+test "a slip and a game that's left off are repaired, and all else is kept" with scenarios {
+  text = untidy_harbour.replace("\n", "\r\n")
+  with_report(text, () => {
+    run = run_command("repair in.trf")
+    expect run.exit_code == 0
+    expect run.stdout == text
+      .replace("0005 b 1  0006 b 0", "0005 b 1  0001 w =  0006 b 0")
+      .replace("0006 b 0            0004", "0006 b 0  0004 b -  0004")
+    expect run.stderr.lines() == [
+      "trfcheck: round 2, #2 Bell, Ben: 0006 b 0 becomes blank (slipped)",
+      "trfcheck: round 3, #2 Bell, Ben: 0003 w 1 becomes 0006 b 0 (slipped)",
+      "trfcheck: round 4, #2 Bell, Ben: blank becomes 0003 w 1 (slipped)",
+      "trfcheck: round 2, #2 Bell, Ben: blank becomes 0001 w = (left off)",
+      "trfcheck: round 3, #5 Egan, Ed: blank becomes 0004 b - (left off)",
+    ]
+  })
+}

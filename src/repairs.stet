@@ -53,7 +53,7 @@ spec fn is_stranded(tournament: Tournament, number: Number, round: Size) -> Bool
 // Who names each player as their opponent, in each round.
 pub type Mentions { by_opponent: Map<(Number, Size), List<Number>> }
 
-fn Mentions.of(self, number: Number, round: Size) -> [Number] {
+pub fn Mentions.of(self, number: Number, round: Size) -> [Number] {
   @by_opponent.get((number, round)) else []
 }
 

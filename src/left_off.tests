@@ -1,0 +1,48 @@
+import ./agreement { find_conflicts }
+import ./samples { tournament_of }
+
+// What #2 gets for #1's game in round 1.
+fn other_side(lines: [Str]) -> Text? {
+  tournament = tournament_of(lines)
+  mentions = Mentions.among(tournament, find_conflicts(tournament))
+  (number, entry) = try find_other_side(tournament, 1, 0, mentions)
+  expect number == 2
+  entry.text()
+}
+
+test "a game or a forfeit win gets its other side" {
+  (mine, theirs) = each(
+    ("w 1", "b 0"),
+    ("b =", "w ="),
+    ("w 0", "b 1"),
+    ("b W", "w L"),
+    ("w D", "b D"),
+    ("b L", "w W"),
+    ("w +", "b -"),
+    ("- +", "- -"),
+  )
+  expect other_side(["0002 {mine}", each("", "0000 -    0000 - H")]) == "0001 {theirs}"
+}
+
+test "no other entry says enough" {
+  mine = each("- 1", "- D", "w -", "- -", "w H", "w U", "w F", "w Z", "w  ")
+  expect other_side(["0002 {mine}", ""]) is none
+  expect other_side(["0009 w 1", ""]) is none
+}
+
+test "only a blank is filled" {
+  expect other_side(["0002 w 1", each("0000 - Z", "0000 b", "0000 - 0", "0001")]) is none
+}
+
+test "a third line that names either player stops it" {
+  expect other_side(["0002 w 1", "", "{each("0001", "0002")} b 0"]) is none
+}
+
+test "so does a conflict of another round in which the blank's line names the player" {
+  expect other_side(["0002 w 1  {each("", "0001 b 1", "0002 b 1")}", "          0001 w 1"]) is none
+
+  // These are an agreed game, a conflict that's only on the player's line, and one with another.
+  expect other_side(["0002 w 1  0002 b 1", "          0001 w 0"]) == "0001 b 0"
+  expect other_side(["0002 w 1  0002 b 1", ""]) == "0001 b 0"
+  expect other_side(["0002 w 1", "          0003 w 0", ""]) == "0001 b 0"
+}
