@@ -7,6 +7,7 @@ pub table Step | title: Str {
   slipped      | "slipped"
   ruling       | "ruling"
   left_off     | "left off"
+  only_repair  | "only repair"
 }
 
 pub data Amendment { number: Number, round: Size, was: Entry, now: Entry, step: Step }

@@ -162,6 +162,23 @@ test "the README's example reports" with scenarios {
   })
 }
 
+test "the README's faulty report needs one ruling" with scenarios {
+  scenarios.run(main, autostart: false, () => {
+    write_file("in.trf", submitted)
+    made = "trfcheck: round 1, #6 Novak, Eva: 0003 w 0 becomes 0002 w 0 (only repair)\n"
+    stuck = run_command("repair in.trf")
+    expect stuck.exit_code == 1 and stuck.stdout == ""
+    expect stuck.stderr.starts_with(
+      "{made}Round 3: #5 Silva, Rui and #7 Tan, Mei don't have opposite colors\n"
+    )
+
+    run = run_command("repair in.trf --set 3:7-5:=/=")
+    expect run.exit_code == 0 and run.stdout.bytes == corrected
+    expect run.stderr
+      == "trfcheck: round 3, #7 Tan, Mei: 0005 b = becomes 0005 w = (ruling)\n{made}"
+  })
+}
+
 // Bell would have 4 points by 3-1-0, and Ames 3.
 const quad = player_line(1, "Ames", "0002 w =  0003 b =  0004 w =")
   + player_line(2, "Bell", "0001 b =  0004 w 1  0003 b 0")
@@ -320,5 +337,13 @@ test "a slip and a game that's left off are repaired, and all else is kept" with
       "trfcheck: round 2, #2 Bell, Ben: blank becomes 0001 w = (left off)",
       "trfcheck: round 3, #5 Egan, Ed: blank becomes 0004 b - (left off)",
     ]
+  })
+}
+
+test "a bye that was written for a game is left to the director" with scenarios {
+  with_report(harbour.replace("0002 w 1  0001 w =", "0002 w 1  0001 w H"), () => {
+    run = run_command("repair in.trf")
+    expect run == CommandResult { exit_code: 1, stderr: run_command("check in.trf").stdout }
+    expect run.stderr.contains("don't have compatible results")
   })
 }

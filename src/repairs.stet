@@ -89,6 +89,13 @@ pub fn Mentions.among(tournament: Tournament, conflicts: [Conflict]) -> Mentions
   Mentions { by_opponent }
 }
 
+// For a player whose entry, which named `named`, has been settled.
+pub fn Mentions.remove(edit self, number: Number, named: Number, round: Size) {
+  if edit @by_opponent.get((named, round)) is some(numbers) {
+    numbers.retain(other => other != number)
+  }
+}
+
 pub fn find_repairs(
   tournament: Tournament,
   conflict: Conflict,
