@@ -199,8 +199,22 @@ fn faulty_rows(edit rng: random.Rng) -> Rows {
   rows
 }
 
-fn expect_model_repair(edit rng: random.Rng) {
-  var model = Model { rows: faulty_rows(edit rng) }
+// Anyone may name anyone, and there are few kinds of entry, so many conflicts have rival repairs.
+fn tangled_rows(edit rng: random.Rng) -> Rows {
+  round_count = 1 + rng.below(2)
+  List.filled_by(names.size, _ => List.filled_by(round_count, _ => {
+    (color, result) = [('w', '1'), ('b', '0')][rng.below(2)]
+    cell = Cell { opponent: rng.below(names.size + 1), color, result }
+    match rng.below(12) {
+      0 => blank_cell
+      1 => Cell { ..cell, result: ' ' }
+      else => cell
+    }
+  }))
+}
+
+fn expect_model_repair(take rows: Rows, edit rng: random.Rng) {
+  var model = Model { rows }
   scenarios.write_file("in.trf", model.text())
   round_count = model.round_count()
   for player in 0..model.rows.size { model.move_line(player, round_count) }
@@ -227,6 +241,9 @@ test "the changes, the copy and the conflicts that remain are the model's" (seed
     with scenarios {
   var rng = random.new(seed)
   scenarios.run(program.main, autostart: false, () => {
-    for _ in 0..25 { expect_model_repair(edit rng) }
+    for _ in 0..25 {
+      expect_model_repair(faulty_rows(edit rng), edit rng)
+      expect_model_repair(tangled_rows(edit rng), edit rng)
+    }
   })
 }

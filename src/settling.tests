@@ -55,7 +55,7 @@ test "a conflict is tried again once one of its two repairs is gone" {
   expect changes(["0000 w 1", "0003 w 1", "0001 b 0", "0001 b 0"])
     == ["1 #3 0002 b 0", "1 #1 0004 w 1"]
 
-  // #1 could have played #3 or #4 here too, but this time it names #3.
-  expect changes(["0003 w 1", "0003 w 1", "0000 b 0", "0001 b 0"])
-    == ["1 #3 0002 b 0", "1 #1 0004 w 1"]
+  // This time it names #3, and #5 names it. Its repair is made before #4's conflict is reached.
+  expect changes(["0003 w 1", "0003 w 1", "0000 b 0", "0000 w H", "0001 b 0"])
+    == ["1 #3 0002 b 0", "1 #1 0005 w 1", "1 #4 0000 - H"]
 }
