@@ -25,7 +25,7 @@ pub fn find_other_side(
   (opponent, Entry { opponent: number, color: opposite_color(entry.color), outcome })
 }
 
-fn names_in_a_conflict(tournament: Tournament, number: Number, named: Number) -> Bool {
+pub fn names_in_a_conflict(tournament: Tournament, number: Number, named: Number) -> Bool {
   for round, entry in tournament.player(number).entries {
     if entry.opponent == named and fault_at(tournament, number, round) is not none { return true }
   }
