@@ -44,3 +44,10 @@ code=0
 "$PROGRAM" check faulty.trf > conflicts || code=$?
 test $code -eq 1
 test "$(grep -c '^Round ' conflicts)" -eq $((9998 * 99))
+
+# In each round, player 2 is given the first line that fits, and the other conflicts remain.
+code=0
+"$PROGRAM" repair faulty.trf 2> remaining || code=$?
+test $code -eq 1
+test "$(grep -c '(only repair)$' remaining)" -eq 99
+test "$(grep -c '^Round ' remaining)" -eq $((9996 * 99))
