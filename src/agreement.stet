@@ -27,6 +27,11 @@ pub spec fn agrees_at(tournament: Tournament, number: Number, round: Size) -> Bo
   is_consistent(number, entry, tournament.entry(opponent, round))
 }
 
+// A game or a forfeit on which both lines agree.
+pub spec fn is_agreed_game(tournament: Tournament, number: Number, round: Size) -> Bool {
+  tournament.opponent(number, round) is not none and agrees_at(tournament, number, round)
+}
+
 pub spec fn agrees(tournament: Tournament) -> Bool {
   every number, player in tournament.players {
     every round in 0..player.entries.size { agrees_at(tournament, number, round) }

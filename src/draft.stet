@@ -12,6 +12,23 @@ pub table Step | title: Str {
 
 pub data Amendment { number: Number, round: Size, was: Entry, now: Entry, step: Step }
 
+// `after` is `before` with this one entry replaced.
+pub spec fn is_set(
+  before: Tournament,
+  number: Number,
+  round: Size,
+  now: Entry,
+  after: Tournament,
+) -> Bool {
+  before.players.has(number) and every other: Number, at: Size {
+    if other == number and at == round {
+      after.entry(other, at) == now
+    } else {
+      after.entry(other, at) == before.entry(other, at)
+    }
+  }
+}
+
 pub type Draft {
   pub readonly original: Tournament,
   pub readonly tournament: Tournament,
@@ -23,6 +40,8 @@ pub fn Draft.new(original: Tournament) -> Draft {
 }
 
 pub fn Draft.set(edit self, number: Number, round: Size, now: Entry, step: Step) {
+  claim is_set(old @tournament, number, round, now, @tournament)
+
   edit player = @tournament.players.get(number) else panic("the number is a player's")
   was = player.entry(round)
   if now == was { return }

@@ -1,5 +1,5 @@
 // Works out the other side of a game that only one line has.
-import ./agreement { fault_at }
+import ./agreement { fault_at, is_consistent }
 import ./entries { Color, Entry, Number, Outcome, blank_entry }
 import ./repairs { Mentions }
 import ./tournament { Tournament }
@@ -11,6 +11,15 @@ pub fn find_other_side(
   round: Size,
   mentions: Mentions,
 ) -> (Number, Entry)? {
+  // It fills a blank, and the two lines then agree.
+  claim if result is some((blank, reply)) {
+    tournament.entry(blank, round) == blank_entry
+      and tournament.entry(number, round) is some(mine)
+      and mine.opponent == blank
+      and reply.opponent == number
+      and is_consistent(blank, reply, mine)
+  }
+
   entry = try tournament.entry(number, round)
   opponent = try entry.opponent
   outcome = try opposite_result(entry.outcome)

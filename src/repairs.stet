@@ -1,5 +1,5 @@
 // Finds the changes to a single field that would settle a conflict.
-import ./agreement { Conflict, agrees_at, fault_in, lists_every_fault }
+import ./agreement { Conflict, agrees_at, fault_in, is_agreed_game, lists_every_fault }
 import ./entries { Color, Entry, Number, Outcome }
 import ./tournament { Tournament }
 
@@ -57,13 +57,13 @@ pub fn Mentions.of(self, number: Number, round: Size) -> [Number] {
   @by_opponent.get((number, round)) else []
 }
 
-// Every player that another's faulty entry names has a mention in that round.
+// Every player that another's faulty entry names has that one's mention in that round.
 pub spec fn Mentions.cover(self, tournament: Tournament) -> Bool {
   every number: Number, round: Size {
     if not agrees_at(tournament, number, round)
         and tournament.opponent(number, round) is some(named)
         and named != number {
-      not @of(named, round).is_empty()
+      @of(named, round).has(number)
     }
   }
 }
@@ -77,7 +77,7 @@ pub fn Mentions.among(tournament: Tournament, conflicts: [Conflict]) -> Mentions
   for index, conflict in conflicts {
     invariant every done in conflicts[..index] {
       if tournament.opponent(done.number, done.round) is some(named) and named != done.number {
-        by_opponent.get((named, done.round)) is some(numbers) and numbers.size > 0
+        by_opponent.get((named, done.round)) is some(numbers) and numbers.has(done.number)
       }
     }
 
@@ -91,6 +91,12 @@ pub fn Mentions.among(tournament: Tournament, conflicts: [Conflict]) -> Mentions
 
 // For a player whose entry, which named `named`, has been settled.
 pub fn Mentions.remove(edit self, number: Number, named: Number, round: Size) {
+  claim every other: Number, player: Number, at: Size {
+    if (old self).of(player, at).has(other) and (other != number or at != round) {
+      @of(player, at).has(other)
+    }
+  }
+
   if edit @by_opponent.get((named, round)) is some(numbers) {
     numbers.retain(other => other != number)
   }
@@ -110,6 +116,17 @@ pub fn find_repairs(
         if agrees_at(tournament, number, round) { agrees_at(after, number, round) }
       }
     }
+  }
+
+  // It's to an entry of the conflict's round, which then agrees, and which wasn't an agreed game.
+  claim every repair in result, after: Tournament {
+    if is_applied(tournament, repair, after) { agrees_at(after, repair.number, repair.round) }
+  }
+
+  claim every repair in result {
+    repair.round == conflict.round
+      and (agrees_at(tournament, conflict.number, conflict.round)
+        or not is_agreed_game(tournament, repair.number, repair.round))
   }
 
   // Any two players who name each other still do, whether or not the conflict is theirs.

@@ -20,9 +20,18 @@ pub fn Player.entry(self, round: Size) -> Entry {
 
 // As when a line is read, it's left with no blanks at its end.
 pub fn Player.set_entry(edit self, round: Size, entry: Entry) {
+  claim every other: Size {
+    @entry(other) == if other == round { entry } else { (old self).entry(other) }
+  }
+
   @entries.grow_to(round + 1, blank_entry)
   @entries[round] = entry
-  while @entries.last() == blank_entry { _ = @entries.pop() }
+  spec written = self
+  while @entries.last() == blank_entry {
+    invariant every other: Size { @entry(other) == written.entry(other) }
+
+    _ = @entries.pop()
+  }
 }
 
 pub fn Player.points(self) -> HalfPoints {
