@@ -32,6 +32,20 @@ pub spec fn is_agreed_game(tournament: Tournament, number: Number, round: Size) 
   tournament.opponent(number, round) is not none and agrees_at(tournament, number, round)
 }
 
+// Every agreed game is still agreed, and just as it was.
+pub spec fn keeps_agreed_games(before: Tournament, after: Tournament) -> Bool {
+  every number: Number, round: Size {
+    if is_agreed_game(before, number, round) {
+      after.entry(number, round) == before.entry(number, round)
+    }
+  }
+}
+
+pub proof fn games_stay_kept(first: Tournament, second: Tournament, third: Tournament) {
+  require keeps_agreed_games(first, second), keeps_agreed_games(second, third)
+  claim keeps_agreed_games(first, third)
+}
+
 pub spec fn agrees(tournament: Tournament) -> Bool {
   every number, player in tournament.players {
     every round in 0..player.entries.size { agrees_at(tournament, number, round) }

@@ -1,21 +1,15 @@
 // Settles the conflicts that leave no choice, each time taking the first in `check`'s order.
 import ./agenda { Agenda }
-import ./agreement { Conflict, agrees_at, fault_at, find_conflicts, is_agreed_game }
+import ./agreement {
+  Conflict, agrees_at, fault_at, find_conflicts, games_stay_kept, is_agreed_game,
+  keeps_agreed_games,
+}
 import ./draft { Amendment, Draft, is_set }
-import ./entries { Entry, Number, blank_entry }
+import ./entries { Number, blank_entry }
 import ./left_off
 import ./repairs { Mentions, Repair, is_applied }
 import ./rulings { Rulings }
 import ./tournament { Tournament }
-
-// Every agreed game is still agreed, and just as it was.
-pub spec fn keeps_agreed_games(before: Tournament, after: Tournament) -> Bool {
-  every number: Number, round: Size {
-    if is_agreed_game(before, number, round) {
-      after.entry(number, round) == before.entry(number, round)
-    }
-  }
-}
 
 // Every result is still there, in the same round.
 pub spec fn keeps_results(before: Tournament, after: Tournament) -> Bool {
@@ -57,14 +51,8 @@ pub fn settle_conflicts(edit draft: Draft, rulings: Rulings) {
       draft.set(change.number, round, change.now, change.step)
       if change.was.opponent is some(named) { mentions.remove(change.number, named, round) }
       proof still_covers(before, change, draft.tournament, listed, mentions)
-      proof still_keeps_games(
-        old draft.tournament,
-        before,
-        change.number,
-        round,
-        change.now,
-        draft.tournament,
-      )
+      prove keeps_agreed_games(before, draft.tournament)
+      proof games_stay_kept(old draft.tournament, before, draft.tournament)
       agenda.follow(change, draft.tournament, mentions)
     } else {
       agenda.pass_over(conflict, found, mentions)
@@ -102,19 +90,6 @@ proof fn still_covers(
   }
 
   claim has.cover(after)
-}
-
-proof fn still_keeps_games(
-  original: Tournament,
-  before: Tournament,
-  number: Number,
-  round: Size,
-  now: Entry,
-  after: Tournament,
-) {
-  require keeps_agreed_games(original, before), not is_agreed_game(before, number, round)
-  require is_set(before, number, round, now, after)
-  claim keeps_agreed_games(original, after)
 }
 
 fn fill_in(tournament: Tournament, conflict: Conflict, mentions: Mentions) -> Amendment? {
