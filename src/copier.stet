@@ -1,5 +1,6 @@
 // Writes a corrected copy of a report, which keeps every byte that it can.
-import ./agreement { Agreed }
+import ./agreement { Agreed, agrees }
+import ./entries { Number }
 import ./layout
 import ./reader
 import ./report { Encoding, Report }
@@ -10,6 +11,10 @@ const line_breaks = ascii_set("\r\n")
 
 // `report` was read from `contents`, and `corrected` has the same players.
 pub fn write_copy(contents: [u8], report: Report, corrected: Agreed) -> List<u8> {
+  claim reader.read_report(result) returns copied
+    and has_same_entries(copied.tournament, corrected.tournament)
+    and agrees(copied.tournament)
+
   var lines = split_lines(contents)
   for number, was in report.tournament.players {
     now = corrected.tournament.player(number)
@@ -61,7 +66,17 @@ fn decode(line: [u8], encoding: Encoding) -> Text {
   }
 }
 
+spec fn has_same_entries(copied: Tournament, corrected: Tournament) -> Bool {
+  every number: Number, round: Size {
+    copied.entry(number, round) == corrected.entry(number, round)
+  }
+}
+
 fn reads_back_as(written: [u8], corrected: Tournament) -> Bool {
+  claim if result {
+    reader.read_report(written) returns report and has_same_entries(report.tournament, corrected)
+  }
+
   copied = (reader.read_report(written) catch _ { return false }).tournament
   corrected.players.all((number, _) => copied.players.has(number))
     and copied.players.all((number, player) => {

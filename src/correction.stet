@@ -17,6 +17,9 @@ pub fn correct(original: Tournament, rulings: Rulings) -> Draft {
   // Every ruling is obeyed.
   claim every place, entry in rulings { result.tournament.entry(place.0, place.1) == entry }
 
+  // The list of changes starts from this tournament.
+  claim identical(result.original, original)
+
   var draft = Draft(original)
   slips.move_slipped_lines(edit draft)
   spec moved = draft.tournament

@@ -29,14 +29,36 @@ pub spec fn is_set(
   }
 }
 
+// The entry that's there once these changes have been made in order.
+pub spec fn replayed(
+  original: Tournament,
+  changes: [Amendment],
+  number: Number,
+  round: Size,
+) -> Entry? {
+  last = changes.last() else return original.entry(number, round)
+  if last.number == number and last.round == round { return last.now }
+  replayed(original, changes[..changes.size - 1], number, round)
+}
+
 pub type Draft {
-  pub readonly original: Tournament,
+  pub readonly original: ProofOnly<Tournament>,
   pub readonly tournament: Tournament,
   pub readonly amendments: List<Amendment>,
 }
+  // It differs from the original only as listed.
+  claim every number: Number, round: Size {
+    @tournament.entry(number, round) == replayed(@original, @amendments, number, round)
+  }
+
+  // Each change is a real one, and gives the entry that it replaced.
+  claim every at, change in @amendments {
+    change.was != change.now
+      and replayed(@original, @amendments[..at], change.number, change.round) == change.was
+  }
 
 pub fn Draft.new(original: Tournament) -> Draft {
-  Draft { original, tournament: original, amendments: [] }
+  Draft { original: proof_only(original), tournament: original, amendments: [] }
 }
 
 pub fn Draft.set(edit self, number: Number, round: Size, now: Entry, step: Step) {

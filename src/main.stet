@@ -192,6 +192,28 @@ fn clean(file: cli.File, cleaning: Cleaning) -> Status {
 }
 
 fn repair(file: cli.File, repairing: Repairing) -> Status {
+  // What's corrected is the tournament that was read, by the rulings that were given.
+  claim before correction.correct(original, used) {
+    last parse(bytes) returned loaded
+      and last read_input returned input
+      and bytes == input
+      and identical(original, loaded.tournament)
+      and last rulings.parse_lists(lists, _) returned given
+      and lists == repairing.set
+      and identical(used, given)
+  }
+
+  // What's written is a copy of what was read, with just those corrections.
+  claim before copier.write_copy(bytes, _, corrected) {
+    last read_input returned input
+      and bytes == input
+      and last correction.correct returned made
+      and identical(corrected.tournament, made.tournament)
+  }
+
+  claim before save(_, output, _, _) { last copier.write_copy returned copied and output == copied }
+  claim before print(output) { last copier.write_copy returned copied and output == copied }
+
   contents = read_input(file.path())
   report = parse(contents)
   ruled = rulings.parse_lists(repairing.set, report.tournament) catch e {
