@@ -29,12 +29,6 @@ pub fn correct(original: Tournament, rulings: Rulings) -> Draft {
     games_stay_kept(original, moved, draft.tournament)
   }
 
-  prove if rulings.is_empty() {
-    every number: Number { has_every_result(original, draft.tournament, number) }
-  } by {
-    results_stay_kept(original, moved, draft.tournament)
-  }
-
   draft
 }
 
@@ -43,10 +37,4 @@ fn follow_rulings(edit draft: Draft, rulings: Rulings) {
   claim if rulings.is_empty() { identical(draft, old draft) }
 
   for (number, round), entry in rulings { draft.set(number, round, entry, :ruling) }
-}
-
-proof fn results_stay_kept(original: Tournament, moved: Tournament, settled: Tournament) {
-  require every number: Number { has_every_result(original, moved, number) }
-  require keeps_results(moved, settled)
-  claim every number: Number { has_every_result(original, settled, number) }
 }

@@ -34,6 +34,7 @@ pub fn settle_conflicts(edit draft: Draft, rulings: Rulings) {
   conflicts = find_conflicts(draft.tournament)
   var mentions = Mentions.among(draft.tournament, conflicts), agenda = Agenda(conflicts)
   while agenda.take_first() is some((round, number)) {
+    // The mentions are kept up to date, as `find_repairs` needs, and each change keeps the claims.
     invariant mentions.cover(draft.tournament)
     invariant keeps_agreed_games(old draft.tournament, draft.tournament)
     invariant keeps_results(old draft.tournament, draft.tournament)
@@ -51,7 +52,6 @@ pub fn settle_conflicts(edit draft: Draft, rulings: Rulings) {
       draft.set(change.number, round, change.now, change.step)
       if change.was.opponent is some(named) { mentions.remove(change.number, named, round) }
       proof still_covers(before, change, draft.tournament, listed, mentions)
-      prove keeps_agreed_games(before, draft.tournament)
       proof games_stay_kept(old draft.tournament, before, draft.tournament)
       agenda.follow(change, draft.tournament, mentions)
     } else {

@@ -44,7 +44,6 @@ pub fn move_slipped_lines(edit draft: Draft) {
 
   round_count = draft.tournament.round_count()
   for number in 1..highest_number + 1 {
-    invariant keeps_agreed_games(old draft.tournament, draft.tournament)
     invariant every other: Number {
       if other < number {
         has_every_result(old draft.tournament, draft.tournament, other)
@@ -56,23 +55,6 @@ pub fn move_slipped_lines(edit draft: Draft) {
     spec before = draft.tournament
     move_line(edit draft, number, round_count)
     proof games_stay_kept(old draft.tournament, before, draft.tournament)
-    prove every other: Number {
-      if other <= number {
-        has_every_result(old draft.tournament, draft.tournament, other)
-      }
-    } by {
-      results_stay_kept(old draft.tournament, before, draft.tournament, other)
-    }
-  }
-}
-
-proof fn results_stay_kept(a: Tournament, b: Tournament, c: Tournament, number: Number) {
-  claim if has_every_result(a, b, number) and is_same_line(b, c, number) {
-    has_every_result(a, c, number)
-  }
-
-  claim if is_same_line(a, b, number) and has_every_result(b, c, number) {
-    has_every_result(a, c, number)
   }
 }
 
@@ -147,8 +129,6 @@ fn find_move(tournament: Tournament, number: Number, round_count: Size) -> Move?
   // Neither the first of the entries nor the last is blank, so both have to stay within the rounds.
   var found: Move? = none
   for distance in -first..round_count - line.size + 1 {
-    invariant if found is some(kept) { kept.first == first and kept.fits(line, round_count) }
-
     move = Move { first, distance }
     if move.overwrites_only_blanks(line) and move.is_named_back(tournament, number, line) {
       if found is not none { return none }

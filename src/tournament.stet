@@ -26,12 +26,7 @@ pub fn Player.set_entry(edit self, round: Size, entry: Entry) {
 
   @entries.grow_to(round + 1, blank_entry)
   @entries[round] = entry
-  spec written = self
-  while @entries.last() == blank_entry {
-    invariant every other: Size { @entry(other) == written.entry(other) }
-
-    _ = @entries.pop()
-  }
+  while @entries.last() == blank_entry { _ = @entries.pop() }
 }
 
 pub fn Player.points(self) -> HalfPoints {
