@@ -22,7 +22,8 @@
 7. A report whose XXS line asks for other scoring is never passed, ranked or rewritten.
 8. Without a ruling, `repair` changes no game or forfeit on which both lines agree, and no result
    that the director wrote is changed or lost.
-9. A corrected copy has no conflicts, obeys every ruling, and differs from the report only as listed.
+9. A corrected copy has no conflicts, obeys every ruling, and differs from the report only as
+   listed.
 
 ## Other rules
 - The layout is FIDE's Tournament Report File (TRF16).

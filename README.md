@@ -2,12 +2,13 @@
 
 Checks a chess tournament report in FIDE's fixed-column layout (TRF16). It finds the games that two
 players' lines disagree about, suggests single-field repairs, and recomputes the standings. It can
-also write a clean report, without the players who never came.
+also write a corrected copy, and a clean report without the players who never came.
 
 ## Running it
 `stet build` writes the program to tmp/main.
 
     tmp/main check examples/submitted.trf
+    tmp/main repair examples/submitted.trf --set 3:7-5:=/=
     tmp/main standings examples/corrected.trf --tiebreaks DE,BH,SB
     tmp/main clean examples/corrected.trf --remove-no-shows --out tmp/clean.trf
 
@@ -19,19 +20,64 @@ also write a clean report, without the players who never came.
       Repair: line 7, column 117: change the color of #5 to w
           or: line 9, column 117: change the color of #7 to w
 
-Only you know which is true, so make the repair in your editor. `standings` and `clean` refuse a
+Only you know which is true, so give `repair` a ruling, as below. `standings` and `clean` refuse a
 report that still has a conflict. `clean` fills in the points and rank columns, and adds the
-standings with their tiebreak scores as `###` comment lines. Without `--out`, it prints the report.
-`check` and `standings` read standard input if the file is `-`.
+standings with their tiebreak scores as `###` comment lines. Without `--out`, `clean` and `repair`
+print the report. `check` and `standings` read standard input if the file is `-`.
 
 The exit code is 0 if all is well, 1 if the report needs correcting, 2 for a wrong command line or
 a report that can't be read, and 3 if the output couldn't be written.
 
 If standard output is the report itself, under any name or link, as in `clean in.trf >> in.trf`, a
-command prints nothing there, says why and exits with 2. `clean --out` to another file still works.
+command prints nothing there, says why and exits with 2. `--out` to another file still works.
 But a single `>` empties the file before the program starts, standard error isn't covered, and
 neither is a report that's read from `-`. `--help` runs no command, so its text goes wherever it's
 sent.
+
+## From a faulty report to a clean one
+`repair REPORT [--set LIST] [--out FILE]` writes a corrected copy, and never changes the report. It
+lists each change on standard error. If conflicts remain, they follow, and no copy is written.
+
+    $ tmp/main repair examples/submitted.trf --out tmp/repaired.trf
+    trfcheck: round 1, #6 Novak, Eva: 0003 w 0 becomes 0002 w 0 (only repair)
+    Round 3: #5 Silva, Rui and #7 Tan, Mei don't have opposite colors
+    …
+
+The scoresheet says that #7 had white, and drew. Run it again on the same report, with that ruling
+and any earlier ones. Then clean the copy.
+
+    $ tmp/main repair examples/submitted.trf --set 3:7-5:=/= --out tmp/repaired.trf
+    trfcheck: round 3, #7 Tan, Mei: 0005 b = becomes 0005 w = (ruling)
+    trfcheck: round 1, #6 Novak, Eva: 0003 w 0 becomes 0002 w 0 (only repair)
+    $ tmp/main clean tmp/repaired.trf --out tmp/clean.trf
+
+The copy is the report byte for byte, except that an entry that changed is written as `clean` writes
+it, and its line loses any trailing spaces. Points and ranks stay as written, so wrong totals are
+pointed out, and left for `clean`.
+
+These are the steps, in order. An *agreed game* is a game or forfeit on which both lines agree, and
+a *blank* has no opponent, color or result.
+1. **Slipped.** For each line, by start number, take its entries from the first whose opponent
+   doesn't name it back, to its end. They must name at least two opponents, and include no agreed
+   game. If exactly one move to earlier or later rounds has all of those opponents name it back,
+   it's made. A move may overwrite only blanks, and only blanks may leave the report's rounds.
+   **A slipped line's byes may land in the wrong round,** since no other line confirms them. Those
+   among the entries that move go with them, and those before stay. Check them in the list.
+2. **Ruling.** `--set` takes rulings, separated by commas. No later step changes their entries.
+   - `3:5-7:1/0` says that in round 3, #5 had white against #7, and won. The results may be any pair
+     that two lines can agree on, such as `=/=`, `L/W` or `-/+`.
+   - `2:6:H` gives #6 that result in round 2, with no opponent or color. It takes `F`, `U`, `H`,
+     `Z`, `+` or `-`. Letters may be in either case.
+   - One that's malformed, names a player or a round that the report doesn't have, or gives a player
+     a second entry in a round is a wrong command line.
+3. **Left off.** A names B, with `+` or with a played result and a color, and B's entry is blank. In
+   that round, nobody names A, and nobody else names B. Then B gets the other side of the game,
+   unless B's line names A in a conflict of another round.
+4. **Only repair.** Where `check` would list just one repair, it's made, unless it changes an
+   opponent to `0000`, or replaces a result that isn't blank.
+
+Steps 3 and 4 are repeated, each time on the first conflict in `check`'s order that either applies
+to, until there's none.
 
 ## A player's line
 | Columns | Field |
@@ -97,6 +143,12 @@ These hold for every tournament, once its lines have been read.
   in agreement still is. Any two players who named each other still do. Neither the repaired line
   nor the conflict's is left without an opponent while another line names it. The proof stops before
   the repair is put into words.
+- **Corrections.** Without a ruling, `repair` changes no agreed game, and each result is still on
+  its line: in its own round, or moved along with the rest of the line. Every entry that a ruling
+  gives is in the corrected tournament. That differs from the report by just the listed changes,
+  each with its true old entry, and is only written if it has no conflict. The proof begins once
+  `--set` has been read, and stops before the list is put into words. Which changes are made is only
+  tested.
 - **Ranks.** A player's points are the exact sum of their results, in half points. Every player is
   ranked once, and more points always means a better rank. On equal points, the first of the chosen
   tiebreaks that differs decides, and players share a rank exactly when they're level on them all.
@@ -109,16 +161,19 @@ These hold for every tournament, once its lines have been read.
   or a forfeit never becomes a game. Every played game keeps its two players and their colors, and
   the lines still agree.
 - **Commands.** `standings` ranks the tournament that it read. `clean` writes the one that it read,
-  or with `--remove-no-shows`, what's left of it. The program's only write to a file comes after the
-  system has said that it isn't the report that was read. If the report was given by name, a
-  command only prints after the system has said that standard output isn't that report, or isn't a
-  regular file.
+  or with `--remove-no-shows`, what's left of it. `repair` corrects the one that it read, and writes
+  the result. The program's only write to a file comes after the system has said that it isn't the
+  report that was read. If the report was given by name, a command only prints after the system has
+  said that standard output isn't that report, or isn't a regular file.
 
 ## What's checked on every run
 Before `clean` writes anything, it reads its own output back. It stops with exit code 1 unless that
 has the same players, with the same start numbers, details and rounds, and the right points. It's
 proved that this check can't be skipped, but not that it passes. It uses the program's own reader,
 and doesn't cover the rank column, the standings or the other lines.
+
+`repair` reads its copy back too. Unless that has just the corrected players and rounds, it panics
+and writes nothing, which no report is known to cause. This check can't be skipped either.
 
 ## What's only tested
 - Reading the file, and the layout of what's written, against examples and a plain model. The
@@ -129,6 +184,9 @@ and doesn't cover the rank column, the standings or the other lines.
   answer.
 - Grouping and wording the conflicts and repairs. On random reports, each printed repair is typed in
   at its line and column, and the report is checked again.
+- Which changes `repair` makes, their order and their wording, against hand-worked cases and a plain
+  model, on random faulty reports with random rulings. Reading `--set`, and that the copy keeps
+  every other byte, in either encoding and with mixed line endings.
 - That no repair is missed, against a search through every field.
 - The scores for `DE`, `BH`, `BH-C1`, `BH-M1`, `SB` and `PS`, against hand-worked cases and the
   model. They haven't been compared with another program's. Apart from `DE`, a bye for a later round
@@ -140,4 +198,5 @@ and doesn't cover the rank column, the standings or the other lines.
 - The columns and the tiebreak rules were written from memory, and haven't been compared with FIDE's
   documents.
 - Size: 9,999 players and 99 rounds take under a second. With a conflict in every entry, `check`
-  takes about two seconds and 600 MB.
+  takes about two seconds and 600 MB, and `repair` about four and 650 MB. Half a million changes
+  take `repair` under four seconds.
