@@ -1,9 +1,9 @@
 # Notes
 
 ## Open questions
-- When a slipped line has "exactly one move", does a move that isn't allowed count against it? Taken
-  as no: one that would overwrite an entry, or push one out of the rounds, isn't a rival. Otherwise
-  the second half of a double round robin could never be moved, since it also fits on the first.
+- Should `standings --round N` overlook a conflict after round N that isn't a pairing? Taken as no.
+  The ticket lets off only pairings, and rule 1 is about the whole report. So a later game that's on
+  one line only, or has its result on one line only, still stops the standings.
 
 ## Rules that must always hold
 1. A report is ranked or cleaned, or a corrected copy written, only if every played game is then on
@@ -24,12 +24,19 @@
    that the director wrote is changed or lost.
 9. A corrected copy has no conflicts, obeys every ruling, and differs from the report only as
    listed.
+10. No result or bye from after round N counts in the points or tiebreaks that `--round N` prints.
+    Without `--round`, the whole report counts, and a pairing is a conflict in any round.
 
 ## Other rules
 - The layout is FIDE's Tournament Report File (TRF16).
 - 0-0 and ½-0 are conflicts, even if an arbiter awarded them as a penalty.
 - A player whose only points are from byes isn't a no-show, and stays.
-- A bye for a later round counts in its player's points, so standings in mid-tournament include it.
+- A bye for a later round counts in its player's points, so standings in mid-tournament include it,
+  unless `--round` leaves it out.
+- `--round N` ranks the report as if its later columns were cut off. So if round N hasn't been
+  paired, its byes count in the points, and the tiebreaks stop at the last round that has been.
+- N is written in digits alone, so `02` is round 2, and `+2` and `2.0` are refused. A wrong N is
+  reported ahead of any conflict.
 - Only `--system` chooses the system, whatever the report's 092 line says.
 - A column is a character. A file that isn't UTF-8 is read a byte to a column, shown as Latin-1,
   and written back with the same bytes. A UTF-8 file that was padded by bytes is refused. But a line
@@ -63,6 +70,7 @@
   So is a team whose name ends in a digit that could be a member's number. To be taken for part of
   the name, it has to end before column 35, and the first member has to be in columns 37-40.
 - For `repair`, the report's rounds are those that `check` counts in it, before any line is moved.
+- For "exactly one move", only the moves that are allowed count.
 - A line ends at its last entry that isn't blank, so a move may take its entries past one that
   stays. A player who names themselves, or a number that nobody has, isn't named back.
 - Rulings come after the moves, so they're about the rounds that the entries have been moved to.
