@@ -21,9 +21,10 @@ also write a corrected copy, and a clean report without the players who never ca
           or: line 9, column 117: change the color of #7 to w
 
 Only you know which is true, so give `repair` a ruling, as below. `standings` and `clean` refuse a
-report that still has a conflict. `clean` fills in the points and rank columns, and adds the
-standings with their tiebreak scores as `###` comment lines. Without `--out`, `clean` and `repair`
-print the report. `check` and `standings` read standard input if the file is `-`.
+report that still has a conflict, except for the pairings that `--round` allows. `clean` fills in
+the points and rank columns, and adds the standings with their tiebreak scores as `###` comment
+lines. Without `--out`, `clean` and `repair` print the report. `check` and `standings` read standard
+input if the file is `-`.
 
 The exit code is 0 if all is well, 1 if the report needs correcting, 2 for a wrong command line or
 a report that can't be read, and 3 if the output couldn't be written.
@@ -33,6 +34,22 @@ command prints nothing there, says why and exits with 2. `--out` to another file
 But a single `>` empties the file before the program starts, standard error isn't covered, and
 neither is a report that's read from `-`. `--help` runs no command, so its text goes wherever it's
 sent.
+
+## Standings between rounds
+`standings REPORT --round N` prints the points and tiebreaks of an event that ended with round N. No
+later result or bye counts, and every player is listed, even one who joined later.
+
+    $ tmp/main standings examples/corrected.trf --round 2
+    Rank  No.  Name           Points  BH-C1   BH    SB
+       1    3  Müller, Jonas     2.0    2.0  3.0  3.00
+       2    1  Hale, Ingrid      1.5    1.5  2.5  1.75
+    …
+
+- The report may have pairings for later rounds, even where other games already have results. A
+  *pairing* is two lines that name each other in a round, with opposite colors and no results yet.
+  In round N or earlier, it's a conflict. Any other conflict stops the standings, whatever its round.
+- A points column is still compared with all of its line's results.
+- N is from 1 to the number of rounds that `check` counts. The other commands don't take `--round`.
 
 ## From a faulty report to a clean one
 `repair REPORT [--set LIST] [--out FILE]` writes a corrected copy, and never changes the report. It
@@ -122,7 +139,7 @@ word makes the report unreadable. No other kind of line is read for scoring.
 
 Tiebreaks go up to the last round that has been paired, in which someone has an opponent, a `U` or a
 `+`. A bye that's entered for a later round already counts in its player's points and `WIN`, but not
-in the scores that their opponents get from them.
+in the scores that their opponents get from them. To leave it out, use `standings --round N`.
 
 In a Swiss, unplayed rounds are treated in the manner of FIDE's 2024 rules. An *absence* is a `-`,
 `H`, `Z` or blank.

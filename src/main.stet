@@ -4,6 +4,7 @@ import io
 import ./agreement { Agreed }
 import ./copier
 import ./correction
+import ./cutoff
 import ./findings
 import ./no_shows
 import ./opposition { System }
@@ -54,6 +55,8 @@ type Command =
 data Ranking {
   system: System = :swiss,  // how the players were paired
   tiebreaks: Text?,  // in order, with commas: DE, BH, BH-C1, BH-M1, SB, PS, WIN, WON, BPG, or none
+  // rank as after round N, whatever is paired or entered for later ones
+  round: cli.AnyText? = none,
 }
 
 data Cleaning {
@@ -74,7 +77,10 @@ Cleaning is cli.Cli {
   system as "--system", tiebreaks as "-t --tiebreaks LIST", out as "-o --out FILE"
 }
 
-Ranking is cli.Cli { system as "--system", tiebreaks as "-t --tiebreaks LIST" }
+Ranking is cli.Cli {
+  system as "--system", tiebreaks as "-t --tiebreaks LIST", round as "--round N"
+}
+
 Repairing is cli.Cli { set as "--set LIST", out as "-o --out FILE" }
 
 table Status | exit_code: u8 {
@@ -104,7 +110,7 @@ fn run(command: Command) -> Status {
 
   match command {
     :check(file) => check(load(file.path()))
-    :standings(file, ranking) => print_standings(file, ranking.rules())
+    :standings(file, ranking) => print_standings(file, ranking.rules(), ranking.round?.text())
     :clean(file, cleaning) => clean(file, cleaning)
     :repair(file, repairing) => repair(file, repairing)
   }
@@ -136,13 +142,21 @@ fn check(report: Report) -> Status {
   if found.is_clean { :ok } else { :faulty }
 }
 
-fn print_standings(file: cli.FileOrDash, rules: Rules) -> Status {
-  // What's ranked is the tournament that was read.
+fn print_standings(file: cli.FileOrDash, rules: Rules, round: Text?) -> Status {
+  // Without --round, what's ranked is the tournament that was read.
   claim before standings.rank(given, used) {
-    last load returned report and identical(given.tournament, report.tournament) and used == rules
+    last load returned report
+      and used == rules
+      and if round is none { identical(given.tournament, report.tournament) }
   }
 
-  agreed = accept(load(file.path()).tournament)
+  report = load(file.path())
+  agreed = if round is some(text) {
+    accept_first_rounds(report.tournament, parse_round(text, report.tournament))
+  } else {
+    accept(report.tournament)
+  }
+
   print(standings.rank(agreed, rules).text())
   :ok
 }
@@ -276,12 +290,26 @@ fn Ranking.rules(self) -> Rules {
   Rules { system: @system, tiebreaks: chosen }
 }
 
+fn parse_round(text: Str, tournament: Tournament) -> Size {
+  round_count = tournament.round_count()
+  if text.parse_digits(10) is some(round) and 1 <= round <= round_count { return round }
+  rounds = round_count.with_noun("round", "rounds")
+  fail stop(:bad_input, "--round \"{text}\" isn't a round of the report, which has {rounds}")
+}
+
+const has_conflicts = "the report has conflicts, which `trfcheck check` lists"
+
 // A conflict stops the run. A wrong total is only pointed out, since points are worked out again.
 fn accept(take tournament: Tournament) -> Agreed {
-  agreed = Agreed.of(tournament)
-    else fail stop(:faulty, "the report has conflicts, which `trfcheck check` lists")
-
+  agreed = Agreed.of(tournament) else fail stop(:faulty, has_conflicts)
   print_messages(findings.wrong_totals(agreed.tournament))
+  agreed
+}
+
+// A later round's pairing doesn't stop the run. Totals are still compared with the whole line.
+fn accept_first_rounds(tournament: Tournament, round_count: Size) -> Agreed {
+  agreed = cutoff.first_rounds(tournament, round_count) else fail stop(:faulty, has_conflicts)
+  print_messages(findings.wrong_totals(tournament))
   agreed
 }
 
