@@ -209,6 +209,8 @@ and writes nothing, which no report is known to cause. This check can't be skipp
   model. They haven't been compared with another program's. Apart from `DE`, a bye for a later round
   changes nobody else's. `DE` is also tried first, on random ties in which each player has met
   another but not all have met.
+- The tables that `--round` prints, against the model, after each round of random tournaments that
+  have pairings.
 - Renumbering team lines, however they're padded, reading the command line, and the exit codes.
 - That `--out` is written completely or not at all. That a link to the report is refused, as `--out`
   or as standard output, and that other files and pipes aren't.

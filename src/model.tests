@@ -195,14 +195,19 @@ test "DE is the model's when it comes first, in a tie that has only partly met" 
 
   scenarios.run(program.main, autostart: false, () => {
     system = if is_swiss { "swiss" } else { "round-robin" }
-    lines = run_command("standings - --system {system} -t DE", input).stdout.lines()
-    standings = lines.map(line => line.words().list())
-    for index, key in keys {
-      row = standings.first_where(words => words[2] == names[index]) else panic("a row is missing")
-      expect row[0] == "{1 + keys.count(other => other > key)}"
-      expect row[3..].filter_map(word => word.to_float()) == key
-    }
+    expect_table(run_command("standings - --system {system} -t DE", input).stdout, keys)
   })
+}
+
+// Expects a row for each player, with the scores in `keys` and the rank that follows from them.
+fn expect_table(text: Str, keys: [List<F64>]) {
+  standings = text.lines().map(line => line.words().list())
+  expect standings.size == keys.size + 1
+  for index, key in keys {
+    row = standings.first_where(words => words[2] == names[index]) else panic("a row is missing")
+    expect row[0] == "{1 + keys.count(other => other > key)}"
+    expect row[3..].filter_map(word => word.to_float()) == key
+  }
 }
 
 test "a team keeps the same people, in board order" (seed: u64, is_first: Bool) with scenarios {
@@ -255,3 +260,54 @@ test "a damaged report is refused, or cleaned into one that passes" (seed: u64, 
     }
   })
 }
+
+// Takes the results off some games that have colors, from the round `first` on.
+fn with_pairings(edit rng: random.Rng, take rows: Rows, first: Int) -> Rows {
+  for round in first..rows[0].size {
+    for white in 0..rows.size {
+      cell = rows[white][round]
+      if cell.color == 'w' and cell.opponent is some(black) and rng.below(2) == 0 {
+        rows[white][round].result = ' '
+        rows[black][round].result = ' '
+      }
+    }
+  }
+
+  rows
+}
+
+test "the standings after each round are the model's for an event that ended there" (
+  seed: u64,
+  is_swiss: Bool,
+) with scenarios {
+  var rng = random.new(seed)
+  played = random_rows(edit rng)
+  rows = with_pairings(edit rng, played, first: 1 + rng.below(played[0].size))
+  numbers = List.filled_by(rows.size, index => 3 * index + 2)
+  var input = ""
+  for index, cells in rows {
+    points = cells.sum(cell => worth(cell.result)).to_fixed(1)
+    input.add(player_line(numbers[index], names[index], rounds_text(cells, numbers), points))
+  }
+
+  var codes = "DE BH BH-C1 BH-M1 SB PS WIN WON BPG".words().list()
+  rng.shuffle(edit codes)
+  rules = "--system {if is_swiss { "swiss" } else { "round-robin" }} -t {codes.join(",")}"
+
+  scenarios.run(program.main, autostart: false, () => {
+    for round in 1..=rows[0].size {
+      run = run_command("standings - --round {round} {rules}", input)
+      so_far: Rows = rows.map(cells => copy cells[..round])
+      if rows.all(cells => cells[round - 1..].all(cell => cell == blank_cell)) {
+        expect run.exit_code == 2 and run.stdout == ""
+      } else if so_far.any(cells => cells.any(is_pending)) {
+        expect run.exit_code == 1 and run.stdout == ""
+      } else {
+        expect run.exit_code == 0 and run.stderr == ""
+        expect_table(run.stdout, Sheet(so_far, is_swiss).keys(codes))
+      }
+    }
+  })
+}
+
+fn is_pending(cell: Cell) -> Bool { cell.opponent is not none and cell.result == ' ' }

@@ -4,6 +4,7 @@
 set -eu
 
 # Pairs everyone but player 1, who never comes. With "faulty", every line names player 2 instead.
+# With "paired", only the first round has results.
 write_report() {
   awk -v mode="$1" 'BEGIN {
     half = 4999
@@ -14,6 +15,7 @@ write_report() {
         white = is_white ? seat : (seat - round) % half
         opponent = 2 + (is_white ? half + (seat + round) % half : white)
         result = substr(is_white ? "1=0" : "0=1", 1 + int(white * (round + 3) / 7) % 3, 1)
+        if (mode == "paired" && round > 0) result = " "
         printf "  %04d %s %s", mode == "faulty" ? 2 : opponent, is_white ? "w" : "b", result
       }
       print ""
@@ -27,6 +29,15 @@ write_report sound > sound.trf
 tiebreaks=DE,BH,BH-C1,BH-M1,SB,PS,WIN,WON,BPG
 "$PROGRAM" standings sound.trf -t $tiebreaks > standings
 test "$(wc -l < standings)" -eq 10000
+
+# --round gives the standings of the report with its later columns cut off.
+"$PROGRAM" standings sound.trf -t $tiebreaks --round 99 | cmp - standings
+cut -c 1-$((89 + 10 * 50)) sound.trf | "$PROGRAM" standings - -t $tiebreaks > halfway
+"$PROGRAM" standings sound.trf -t $tiebreaks --round 50 | cmp - halfway
+
+write_report paired > paired.trf
+cut -c 1-99 paired.trf | "$PROGRAM" standings - -t $tiebreaks > first
+"$PROGRAM" standings paired.trf -t $tiebreaks --round 1 | cmp - first
 
 "$PROGRAM" clean sound.trf -t $tiebreaks --remove-no-shows --out clean.trf
 "$PROGRAM" check clean.trf | grep -x '0 conflicts and 0 wrong totals in 9,998 players and 99 rounds.'
