@@ -173,15 +173,20 @@ These hold for every tournament, once its lines have been read.
   stops before the table is printed.
 - **Tiebreaks.** `WIN`, `WON` and `BPG` are the counts in the table above, so a bye or a forfeit
   never adds to `WON` or `BPG`. The other six scores are only tested.
+- **After a round.** With `--round N`, what's ranked has every player, with just what their line
+  says up to round N, and no points column. So no later result or bye can count, and a player's
+  points are the sum of their first N results. Those rounds can be ranked exactly when the report's
+  only conflicts are pairings after round N.
 - **No-shows.** Removing them removes exactly the players who have only `-`, `Z` and blanks. The
   rest are numbered from 1 in their old order, and keep their points. Every result stays, so a bye
   or a forfeit never becomes a game. Every played game keeps its two players and their colors, and
   the lines still agree.
-- **Commands.** `standings` ranks the tournament that it read. `clean` writes the one that it read,
-  or with `--remove-no-shows`, what's left of it. `repair` corrects the one that it read, and writes
-  the result. The program's only write to a file comes after the system has said that it isn't the
-  report that was read. If the report was given by name, a command only prints after the system has
-  said that standard output isn't that report, or isn't a regular file.
+- **Commands.** `standings` ranks the tournament that it read, or with `--round`, its first rounds.
+  `clean` writes the one that it read, or with `--remove-no-shows`, what's left of it. `repair`
+  corrects the one that it read, and writes the result. The program's only write to a file comes
+  after the system has said that it isn't the report that was read. If the report was given by name,
+  a command only prints after the system has said that standard output isn't that report, or isn't a
+  regular file.
 
 ## What's checked on every run
 Before `clean` writes anything, it reads its own output back. It stops with exit code 1 unless that
@@ -210,7 +215,7 @@ and writes nothing, which no report is known to cause. This check can't be skipp
   changes nobody else's. `DE` is also tried first, on random ties in which each player has met
   another but not all have met.
 - The tables that `--round` prints, against the model, after each round of random tournaments that
-  have pairings.
+  have pairings. Which values of N are taken, and that totals are compared with the whole line.
 - Renumbering team lines, however they're padded, reading the command line, and the exit codes.
 - That `--out` is written completely or not at all. That a link to the report is refused, as `--out`
   or as standard output, and that other files and pipes aren't.

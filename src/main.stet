@@ -143,11 +143,18 @@ fn check(report: Report) -> Status {
 }
 
 fn print_standings(file: cli.FileOrDash, rules: Rules, round: Text?) -> Status {
-  // Without --round, what's ranked is the tournament that was read.
+  // What's ranked is the tournament that was read, or just its rounds up to the one that's given.
   claim before standings.rank(given, used) {
     last load returned report
       and used == rules
-      and if round is none { identical(given.tournament, report.tournament) }
+      and if round is some(text) {
+        text.parse_digits(10) is some(count)
+          and 1 <= count <= report.tournament.round_count()
+          and cutoff.agrees_but_for_pairings(report.tournament, count)
+          and cutoff.is_cut_off(report.tournament, count, given.tournament)
+      } else {
+        identical(given.tournament, report.tournament)
+      }
   }
 
   report = load(file.path())
