@@ -91,7 +91,9 @@ a *blank* has no opponent, color or result.
    that round, nobody names A, and nobody else names B. Then B gets the other side of the game,
    unless B's line names A in a conflict of another round.
 4. **Only repair.** Where `check` would list just one repair, it's made, unless it changes an
-   opponent to `0000`, or replaces a result that isn't blank.
+   opponent to `0000`, or replaces a result that isn't blank. Where two lines both name a player and
+   either would fit, the lower start number gets the game. **This is a guess,** which a ruling
+   overrides.
 
 Steps 3 and 4 are repeated, each time on the first conflict in `check`'s order that either applies
 to, until there's none.

@@ -1,3 +1,4 @@
+import ./correction
 import ./samples { tournament_of }
 
 fn changes(lines: [Str], lists: [Text] = []) -> List<Text> {
@@ -32,6 +33,15 @@ test "an entry that was ruled is left alone" {
 
 test "the first conflict is settled first, though that takes a later one's repair away" {
   expect changes(["0003 w 1", "0003 w 1", "0000 b 0"]) == ["1 #3 0001 b 0"]
+}
+
+test "of two lines that fit, the lower start number gets the game, unless a ruling says otherwise" {
+  var tournament = tournament_of(["0003 w 1", "0003 w 1", "0000 b 0"])
+  tournament.players = Map.of(tournament.players.keys().reversed(), n => (n, tournament.players[n]))
+  expect correction.correct(tournament, Map()).tournament.opponent(3, 0) == 1
+
+  ruled = rulings.parse_lists(["1:2-3:1/0"], tournament)
+  expect correction.correct(tournament, ruled).tournament.opponent(3, 0) == 2
 }
 
 test "a game is filled in once a third line no longer names either player" {
