@@ -153,42 +153,41 @@ In a round robin, a forfeit counts against its opponent, and a round with no opp
 and is never the one that's cut.
 
 ## What's proved
-These hold for every tournament, once its lines have been read.
-- **Conflicts.** One is found exactly when some entry breaks the table of rounds above, and only a
-  tournament without one can be ranked, renumbered or written. In one without, every played game is
-  on both lines, with opposite colors, and hands out one point in all. A report passes exactly when
-  it has no conflict, and each points column is blank or adds up.
-- **Repairs.** Each changes one field and settles the entry that it's for, and every entry that was
-  in agreement still is. Any two players who named each other still do. Neither the repaired line
-  nor the conflict's is left without an opponent while another line names it. The proof stops before
-  the repair is put into words.
+The proofs are about the players and rounds as they were read. Reading the report and the command
+line is only tested, so no rule below protects a player or a round that the reader misses. The
+printed tables and messages, and the exit codes, are only tested too.
+- **Conflicts.** A conflict is found exactly when some entry breaks the table of rounds above. Only
+  rounds without one can be ranked, renumbered or written. In those, every played game is on both
+  lines, with opposite colors, and hands out one point in all. `check` finds a report sound exactly
+  when it has no conflict, and each points column is blank or adds up.
+- **Suggested repairs.** Each changes one field, settles the entry that it's for, and spoils no entry
+  that was right. It never parts two players who name each other. If another line names the player
+  whose entry it changes or settles, that player isn't left without an opponent.
 - **Corrections.** Without a ruling, `repair` changes no agreed game, and each result is still on
-  its line: in its own round, or moved along with the rest of the line. Every entry that a ruling
-  gives is in the corrected tournament. That differs from the report by just the listed changes,
-  each with its true old entry, and is only written if it has no conflict. The proof begins once
-  `--set` has been read, and stops before the list is put into words. Which changes are made is only
-  tested.
+  its line: in its own round, or moved along with the rest of the line. Every ruling is obeyed. The
+  corrected rounds differ from the report's by just the listed changes, each with its true old
+  entry, and are only written if they have no conflict. Which changes are made is only tested, and
+  so is keeping the rest of the report as it was.
 - **Ranks.** A player's points are the exact sum of their results, in half points. Every player is
   ranked once, and more points always means a better rank. On equal points, the first of the chosen
   tiebreaks that differs decides, and players share a rank exactly when they're level on them all.
-  A rank is the player's position in the list, unless it's shared with the player above. The proof
-  stops before the table is printed.
+  A rank is the player's position in the list, unless it's shared with the player above.
 - **Tiebreaks.** `WIN`, `WON` and `BPG` are the counts in the table above, so a bye or a forfeit
-  never adds to `WON` or `BPG`. The other six scores are only tested.
-- **After a round.** With `--round N`, what's ranked has every player, with just what their line
-  says up to round N, and no points column. So no later result or bye can count, and a player's
-  points are the sum of their first N results. Those rounds can be ranked exactly when the report's
-  only conflicts are pairings after round N.
-- **No-shows.** Removing them removes exactly the players who have only `-`, `Z` and blanks. The
-  rest are numbered from 1 in their old order, and keep their points. Every result stays, so a bye
-  or a forfeit never becomes a game. Every played game keeps its two players and their colors, and
-  the lines still agree.
-- **Commands.** `standings` ranks the tournament that it read, or with `--round`, its first rounds.
-  `clean` writes the one that it read, or with `--remove-no-shows`, what's left of it. `repair`
-  corrects the one that it read, and writes the result. The program's only write to a file comes
-  after the system has said that it isn't the report that was read. If the report was given by name,
-  a command only prints after the system has said that standard output isn't that report, or isn't a
-  regular file.
+  never adds to `WON` or `BPG`. The other six scores are only tested, and they include all three of
+  a Swiss's defaults.
+- **After a round.** `--round N` ranks every player on just what their line says up to round N. So no
+  later result or bye can count, and a player's points are the sum of their first N results. Those
+  rounds can be ranked exactly when the report has no conflict other than pairings after round N.
+- **No-shows.** `--remove-no-shows` removes exactly the players who have only `-`, `Z` and blanks.
+  The rest are numbered from 1 in their old order, and keep their points, though their tiebreaks can
+  change. Every result stays, so a bye or a forfeit never becomes a game. Every played game keeps
+  its two players and their colors, and the lines still agree. Renumbering teams is only tested.
+- **Commands.** `standings`, `clean` and `repair` work on the players and rounds that they read,
+  changed only by `--round`, `--remove-no-shows` or the corrections.
+- **Your report.** `--out` is the only file that's written, and only after the system has said that
+  it isn't the report. If the report was given by name, a command only prints after the system has
+  said that standard output isn't that report, or isn't a regular file. "Running it" lists what this
+  doesn't cover, such as standard error.
 
 ## What's checked on every run
 Before `clean` writes anything, it reads its own output back. It stops with exit code 1 unless that
