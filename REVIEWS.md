@@ -64,3 +64,79 @@ README.md or NOTES.md allows each of these. Each was tried, and could hurt a use
 - **Names in a Windows code page are garbled in `standings`.** `Šarić` in Windows-1250 is printed
   as `�ariæ`.
 - **Standard error can still damage the report,** when it's sent there by `2>> in.trf`.
+
+## 2027-01-09, at 1ebd013
+A second review of the same code, where the first didn't look. Three more bugs, all in lines that
+aren't taken for a player's. None was found in renumbering the players, `--out` or the command line.
+
+### What was tried
+- 4,000 random events through `clean --remove-no-shows`, against a model written for this review,
+  with teams, gaps in the numbers, shuffled lines, both encodings and each line ending. No answer
+  differed, and cleaning or repairing the clean report changed nothing.
+- About 11,000 sound events, each given one of twelve kinds of typing slip. `repair`'s copy was
+  compared with the true event, where the first review compared it with the documented steps.
+- Comments and team lines of odd shapes, column rulers, other programs' kinds of line, UTF-16, a
+  DOS code page, a DOS end-of-file mark, and Unicode line separators in names.
+- `--out` to a pipe, a folder, a private file, a dangling link, `-` and `/dev/fd/3`. A report read
+  from a pipe or `/dev/stdin`, a closed or full standard error, and repeated or joined options.
+- 9,985 players and 99 rounds, with 2,496 teams, with 80,000 rulings, or with every line
+  unreadable. No run took a second.
+
+### Bugs
+**1. A wrapped line isn't refused if the break comes before certain opponents, such as #120.**
+`repair` then writes a copy without the byes that follow.
+
+    001    1      Ames
+    0120 w 1  0000 - H
+    001  120      Bell                                                                         0001 b 0  0000 - U
+
+- Right answer: exit 2 with line 2 listed, as when Bell is #119, or else Ames on 1.5. README.md says
+  that a wrapped line "is refused, or keeps its rounds".
+- What it did: `repair` fills in round 1 as `left off`, and exits with 0. `standings` on the copy
+  exits with 0, and has Ames tied with Bell on 1.0. Neither mentions the bye. If Ames's points are
+  filled in, the only warning blames that column.
+- It happens for opponents 120-139, 220-229, 320-329 and so on, up to 1320-1329, so in any large
+  open. It's close to the first review's bug 2, but needs no joined line or mistyped code.
+
+**2. `--remove-no-shows` can turn the number in a team's name into a member.** Add this team to
+examples/corrected.trf. Its name is two characters too long for its columns.
+
+    013 Riverside Chess Club Junior Team 2    5    6    7
+
+- Right answer: exit 1 with the line named, as for `Juniors Team 2`, or else the same name with
+  members 4, 5 and 6. NOTES.md says that a team is refused if its "name ends in a digit that could
+  be a member's number".
+- What it did: `clean --remove-no-shows` exits with 0, and says nothing of the team. It loses the
+  `2` from its name, and gains #2 Okafor on its first board:
+
+      013 Riverside Chess Club Junior Team   2    4    5    6
+
+- `Team 5` gains #4 instead, and `Team 4` just loses its number. It takes a name that fills its
+  columns, or nearly, before the number.
+
+**3. `clean` deletes the director's own comments if they begin with `### | `.** Add these lines to
+examples/corrected.trf:
+
+    ### Prizes paid
+    ### | Place | Player | Amount |
+    ### | 1 | Hale | 100 |
+    ### Signed, the arbiter
+
+- Right answer: all four are in the clean report. NOTES.md says that `clean` "replaces its own
+  earlier standings, and copies the other lines", and no page reserves that prefix.
+- What it did: `clean` exits with 0 and no message, and the table's two lines are gone. The report
+  itself still has them.
+
+### For the owner to decide
+The first two follow `repair`'s steps as README.md gives them. Each change is listed, but it's wrong,
+and the exit code is 0. A wrong total is the only warning, and there's none if the points are blank.
+- **An entry that's typed twice becomes a game in a round that was never played.** In
+  examples/corrected.trf, repeat the last entry of #3, `0001 b 0`. `repair` gives #1 a second win
+  over #3, in round 4, as `left off`. She goes from 2.5 to 3.5, and everyone who played gets other
+  tiebreaks. Should a round that only one line reaches be filled in?
+- **An entry that's typed on the line above changes who met whom.** In the same report, move round 2
+  of #5, `0006 w 1`, up to the line of #4, who never came. `repair` rewrites the correct line of #6
+  to name #4, as `only repair`, so #4 gets the win of #5. Both points columns said otherwise. Should
+  `repair` ask for a ruling when the player who loses the game has a blank in that round?
+- **A second `--tiebreaks` replaces the first, without a word.** `-t DE -t BH` ranks by `BH` alone,
+  though a second `--set` adds to the first.
