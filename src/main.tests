@@ -493,3 +493,29 @@ test "only standings takes --round" with scenarios {
     expect run.exit_code == 2 and run.stdout == "" and run.stderr.contains("unknown option --round")
   })
 }
+
+fn corrected_text() -> Str { corrected.utf8() else panic("the example is UTF-8") }
+
+fn unreadable(place: Str, message: Str) -> CommandResult {
+  CommandResult { exit_code: 2, stderr: "trfcheck: {place}: {message}\n" }
+}
+
+const stray_rounds = "this line has a player's rounds, but doesn't begin with 001"
+
+test "a bye that was wrapped onto the next line isn't lost" with scenarios {
+  bye = each("0000 - U", "0000   U")
+  with_report(corrected_text().replace("0005 b 0  0000 - U", "0005 b 0\n{bye}"), () => {
+    expect run_command("{each("standings", "clean")} in.trf")
+      == unreadable("line 9, column 1", stray_rounds)
+  })
+}
+
+test "nor are rounds whose first opponent begins like a kind of line" with scenarios {
+  (typed, number) = each(("0119", 119), ("0120", 120), ("122", 122))
+  text = player_line(1, "Ames, Ada", "")
+    + "{typed} w 1  0000 - H\n"
+    + player_line(number, "Bell, Ben", "0001 b 0  0000 - U")
+  with_report(text, () => {
+    expect run_command("repair in.trf") == unreadable("line 2, column 1", stray_rounds)
+  })
+}
