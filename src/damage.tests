@@ -4,7 +4,7 @@ import random
 import ./entries { Entry, Number }
 import ./reader
 import ./samples { messages_for, names, player_line }
-import ./sheets { random_rows, rounds_text, worth }
+import ./sheets { Cell, random_rows, rounds_text, worth }
 
 fn random_lines(edit rng: random.Rng) -> List<Text> {
   rows = random_rows(edit rng)
@@ -95,5 +95,129 @@ test "no round is moved when a name is padded too short or too long" (seed: u64)
   for slip in 1..=28 {
     expect_refused_or_unharmed(lines, line => "{line[..19]}{line[19 + slip..]}")
     expect_refused_or_unharmed(lines, line => "{line[..19]}{" ".repeat(slip)}{line[19..]}")
+  }
+}
+
+// In one spelling or another, most of these begin as some kind of line does.
+const awkward_numbers = [1, 5, 12, 13, 62, 102, 112, 119, 120, 122, 132, 139, 627, 1001, 1220, 1329]
+
+// Columns 10-79, with an identity number that ends as a player's code does.
+const all_details = [
+  "     Ann                                                              ",
+  "m    Иванов, Иван                      1655                           ",
+  "wWGM Hale, Ingrid W                    2001 NOR     1503001 1990      ",
+  "F FM 李                                 2311 CHN     8603677 1990/11/30",
+]
+
+fn one_of(edit rng: random.Rng, choices: [Text]) -> Text { choices[rng.below(choices.size)] }
+
+// Writes an entry in any of the ways that the reader accepts.
+fn spelled(edit rng: random.Rng, cell: Cell, numbers: [Int]) -> Text {
+  number = if cell.opponent is some(index) { numbers[index] } else { 0 }
+  digits = one_of(edit rng, [number.zero_pad(4), number.zero_pad(3), "{number}"])
+  opponent = one_of(edit rng, [digits.pad_start(4), digits.pad_end(4)])
+  text = [
+    if number == 0 { one_of(edit rng, [opponent, "    "]) } else { opponent },
+    one_of(edit rng, ["{cell.color}", "{cell.color}".replace("-", " ")]),
+    "{cell.result}",
+  ].join(" ")
+  one_of(edit rng, [text, text.lower_ascii(), text.upper_ascii()])
+}
+
+// Unlike `random_lines`, these have no line endings.
+fn varied_lines(edit rng: random.Rng) -> List<Text> {
+  rows = random_rows(edit rng)
+  var numbers: List<Int> = copy awkward_numbers[..]
+  rng.shuffle(edit numbers)
+  List.filled_by(rows.size, index => {
+    number = "{numbers[index]}".pad_start(4)
+    details = all_details[rng.below(all_details.size)]
+    points = one_of(edit rng, ["", rows[index].sum(cell => worth(cell.result)).to_fixed(1)])
+    rank = one_of(edit rng, ["", "{numbers[rng.below(numbers.size)]}"])
+    rounds = rows[index].map(cell => "  {spelled(edit rng, cell, numbers)}").join("")
+    line = "001 {number} {details} {points.pad_start(4)} {rank.pad_start(4)}{rounds}"
+    copy line.trim_end()
+  })
+}
+
+test "wherever a line is broken, however it's spelled, it's listed or no round is lost" (
+  seed: u64,
+) {
+  var rng = random.new(seed)
+  var lines = varied_lines(edit rng)
+  expected = rounds_in(lines.join("\n"))
+  at = rng.below(lines.size)
+  line = copy lines[at]
+  for width in 1..line.char_count() {
+    head = line.first_chars(width)
+    tail = line[head.size..]
+    for piece in [tail, tail.trim_start()] {
+      // This is how a team called B or W begins, and README.md gives it as a limit.
+      if piece.starts_with("013 B") or piece.starts_with("013 W") { continue }
+      lines[at] = "{head}\n{piece}"
+      text = lines.join("\n")
+      messages = messages_for(text)
+      if messages.is_empty() {
+        expect rounds_in(text) == expected
+      } else {
+        expect messages.any(message => [1, 2].any(n => message.starts_with("line {at + n},")))
+      }
+    }
+  }
+}
+
+fn expect_kept_anywhere(lines: [Text], other: Str) {
+  expected = rounds_in(lines.join("\n"))
+  for at in 0..=lines.size {
+    var with_other: List<Text> = copy lines
+    with_other.insert(at, other)
+    expect rounds_in(with_other.join("\n")) == expected
+  }
+}
+
+const lookalikes = [
+  "012 Junior Open 2027 - U12",
+  "012 Open 2024 B 1",
+  "012 2027 Club Championship",
+  "012 2027 Fall Open 2001 2002 Main Group  B",
+  "012Open",
+  "022 1200 W 1st Street",
+  "042 2001 12 31",
+  "052 2027 - 1",
+  "062    1",
+  "072   0",
+  "092 Swiss - 0",
+  "112 -",
+  "122",
+  "122 5 + 0",
+  "122 90 + 30",
+  "122 40/90 +  30 -",
+  "132{" ".repeat(88)}27/01/02  27/01/03",
+  "132{" ".repeat(88)}27 01 01  27 01 02",
+  "152 W",
+  "XXC white1",
+  "XXR 1",
+  "XXZ 1001    2",
+  "### 0000 - U",
+  "### 001    8      Late, Lee",
+  "         1         2         3         4         5         6         7         8         9         0",
+]
+
+test "a sound line is kept anywhere, though it looks a little like rounds" (seed: u64) {
+  var rng = random.new(seed)
+  lines = varied_lines(edit rng)
+  for other in lookalikes { expect_kept_anywhere(lines, other) }
+}
+
+test "so is a team, whatever its members" (seed: u64) {
+  var rng = random.new(seed)
+  lines = varied_lines(edit rng)
+  for name in ["B", "W 1", "Rooks 2 B 1", "1860 Club Munich", "Agents 001", "U - H"] {
+    zeros = 4 * rng.below(2)
+    members = List.filled_by(rng.below(1 + rng.below(16)), _ => {
+      [0, 1, 1, 2, 1001][rng.below(5)].zero_pad(zeros).pad_start(4)
+    })
+
+    expect_kept_anywhere(lines, "013 {name.pad_end(32)}{members.join(" ")}")
   }
 }
