@@ -160,7 +160,11 @@ test "wherever a line is broken, however it's spelled, it's listed or no round i
       if messages.is_empty() {
         expect rounds_in(text) == expected
       } else {
-        expect messages.any(message => [1, 2].any(n => message.starts_with("line {at + n},")))
+        // A start number that's cut short may be a later player's, whose message names this line.
+        expect messages.any(message => {
+          [1, 2].any(n => message.starts_with("line {at + n},"))
+            or message.ends_with("is already used on line {at + 1}")
+        })
       }
     }
   }

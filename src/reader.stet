@@ -2,7 +2,7 @@
 import unicode
 import ./entries { Color, Entry, HalfPoints, Number, Outcome, blank_entry }
 import ./layout { Field, Span }
-import ./report { Encoding, Frame, LineEnding, OtherLine, Report }
+import ./report { Encoding, Frame, LineEnding, OtherLine, Report, team_code }
 import ./tournament { Player, Tournament }
 
 // One message for each line that can't be read.
@@ -68,12 +68,24 @@ fn add_line(edit report: Report, line: Str, line_number: Int, numbers: Set<Numbe
     other = OtherLine { line_number, text: line }
     if other.code() == scoring_code { refuse_other_scoring(line) }
     if other.kind() is :unknown { refuse_damaged_player(line, numbers) }
+    if not players.is_empty() and not other.is_comment() and is_wrapped_end(line, numbers) {
+      fail stray_rounds()
+    }
+
     edit others = if players.is_empty() { report.frame.header } else { report.frame.footer }
     others.push(other)
     return
   }
 
-  (number, player) = read_player(line.trim_end().char_list(), line_number)
+  chars = line.trim_end().char_list()
+  (number, player) = read_player(chars, line_number)
+
+  // A line that's broken inside a number such as 1503001 leaves an end that passes for a player's.
+  if layout.char_at(chars, layout.name_span.first) == ' '
+      and is_wrapped_end(line.first_chars(layout.rank_span.last), numbers) {
+    fail BadField { column: layout.name_span.first, message: "expected a name, but found rounds" }
+  }
+
   if players.get(number) is some(earlier) {
     fail BadField {
       column: layout.number_span.first,
@@ -134,12 +146,7 @@ fn refuse_damaged_player(line: Str, numbers: Set<Number>) {
     }
   }
 
-  if has_rounds(line.words().list()) {
-    fail BadField {
-      column: 1,
-      message: "this line has a player's rounds, but doesn't begin with 001",
-    }
-  }
+  if has_rounds(line.words().list()) { fail stray_rounds() }
 
   // Other kinds of line have a start number and a name too, but they're about a known player.
   if start_number_in(line) is some(number)
@@ -152,6 +159,10 @@ fn refuse_damaged_player(line: Str, numbers: Set<Number>) {
   }
 }
 
+fn stray_rounds() -> BadField {
+  BadField { column: 1, message: "this line has a player's rounds, but doesn't begin with 001" }
+}
+
 // Looks for a round such as "0012 w 1", or for just the end of one that a line break cut in two.
 fn has_rounds(words: [Str]) -> Bool {
   for at in 2..words.size {
@@ -162,8 +173,59 @@ fn has_rounds(words: [Str]) -> Bool {
     }
   }
 
-  words.all(word => is_color(word) or is_outcome(word))
+  words.all(is_symbol)
 }
+
+// The end of a wrapped line may begin with anything, even the code of another kind of line. So it's
+// known by having nothing but rounds, or by fitting the columns of a player's line.
+fn is_wrapped_end(line: Str, numbers: Set<Number>) -> Bool {
+  if line.is_blank() { return false }
+  if line.words().all(word => is_symbol(word) or is_opponent(word, numbers)) { return true }
+  if not line.words().any(is_symbol) { return false }  // This only saves time.
+
+  // A team may be called B or W, which isn't a color against #13.
+  var text = line
+  for start in ["{team_code} B", "{team_code} W"] {
+    if line.strip_prefix(start) is some(rest) and rest.first_chars(1).is_blank() { text = rest }
+  }
+
+  // It may have begun in any column up to the first result's, even at the decimal point of a total.
+  indent = layout.entry_span(0).last
+  padded = (" ".repeat(indent) + text.trim().trim_prefix(".")).char_list()
+  for start in 1..=indent {
+    if entries_in(padded[start..]).any(entry => is_unmistakable(entry, numbers)) { return true }
+  }
+
+  false
+}
+
+// Numbers alone prove nothing, since a team's members or a column ruler can fit too.
+fn is_unmistakable(entry: Entry, numbers: Set<Number>) -> Bool {
+  if entry.color == :neither and entry.outcome is :blank | :win | :loss { return false }
+  opponent = entry.opponent else return true
+
+  // The break may have left the opponent's first digits on the line above.
+  numbers.has(opponent) or numbers.any(number => "{number}".ends_with("{opponent}"))
+}
+
+// Reads a line as a player's, whatever is in place of its code and start number. Returns no entries
+// if it doesn't fit the columns.
+fn entries_in(line: [Char]) -> List<Entry> {
+  {
+    check_gaps(line, layout.gap_columns)
+    read_fields(line, line_number: 0).entries
+  } catch _ {
+    []
+  }
+}
+
+fn is_opponent(word: Str, numbers: Set<Number>) -> Bool {
+  digits = word.parse_digits(10) else return false
+  word.size == Field.opponent.width
+    and (digits == 0 or (Number.of(digits) is some(number) and numbers.has(number)))
+}
+
+fn is_symbol(word: Str) -> Bool { word.size == 1 and (is_color(word) or is_outcome(word)) }
 
 fn is_color(word: Str) -> Bool {
   Color.all.any(color => word.equals_no_case_ascii("{color.symbol}"))
@@ -177,6 +239,11 @@ fn read_player(line: [Char], line_number: Int) -> (Number, Player) {
   check_gaps(line, layout.gap_columns)
   number = read_number(line, layout.number_span, "a start number")
     else fail unexpected(line, layout.number_span, "a start number")
+  (number, read_fields(line, line_number))
+}
+
+// Reads all that follows the start number.
+fn read_fields(line: [Char], line_number: Int) -> Player {
   rating = read_number(line, layout.rating_span, "a rating")
   check_for_slipped_points(line)
   stated_points = read_points(line)
@@ -190,7 +257,7 @@ fn read_player(line: [Char], line_number: Int) -> (Number, Player) {
   // A round that's blank on every line hasn't happened yet, so it mustn't add to the round count.
   while entries.last() == blank_entry { _ = entries.pop() }
 
-  player = Player {
+  Player {
     line_number,
     name: layout.name_span.of(line).trim(),
     details: layout.details_span.of(line),
@@ -198,8 +265,6 @@ fn read_player(line: [Char], line_number: Int) -> (Number, Player) {
     stated_points,
     entries,
   }
-
-  (number, player)
 }
 
 fn read_entry(line: [Char], round: Size) -> Entry {

@@ -17,6 +17,8 @@ pub data OtherLine { line_number: Int, text: Text }
 // The three characters that say what kind of line it is.
 pub fn OtherLine.code(self) -> Str { @text.first_chars(3) }
 
+pub fn OtherLine.is_comment(self) -> Bool { @code() == "###" }
+
 // The kinds of line that never hold a start number: TRF16's tournament details, comments, and the
 // pairing programs' settings for rounds, colors and scoring.
 const codes_without_numbers = "012 022 032 042 052 062 072 082 092 102 112 122 132 ### XXR XXC XXS"
