@@ -519,3 +519,21 @@ test "nor are rounds whose first opponent begins like a kind of line" with scena
     expect run_command("repair in.trf") == unreadable("line 2, column 1", stray_rounds)
   })
 }
+
+const stray_player = "this looks like a player's line, but doesn't begin with 001"
+const joined_player = "a player's line begins here, with no line break before it"
+const late_entry = player_line(8, "Late, Lee", "0000 - H  0000 - H  0000 - H", points: "1.5")
+
+test "a late entry that's joined to the last line doesn't vanish" with scenarios {
+  last = each("072 6", "XXR 5", "{"013 Riverside".pad_end(36)}0005 0006 0007")
+  with_report(corrected_text() + last + late_entry, () => {
+    expect run_command("{each("check", "clean")} in.trf")
+      == unreadable("line 10, column {last.size + 1}", joined_player)
+  })
+}
+
+test "nor does one whose code is mistyped as another kind of line's" with scenarios {
+  with_report(corrected_text() + each("012", "013") + late_entry[3..], () => {
+    expect run_command("check in.trf") == unreadable("line 10, column 1", stray_player)
+  })
+}
