@@ -225,3 +225,56 @@ test "so is a team, whatever its members" (seed: u64) {
     expect_kept_anywhere(lines, "013 {name.pad_end(32)}{members.join(" ")}")
   }
 }
+
+// A late entry with no rounds is known by its name, and one with no name by its rounds.
+fn late_lines(edit rng: random.Rng) -> List<Text> {
+  start = "001 {one_of(edit rng, ["   8", "0008", "  88", "8001"])}"
+  details = all_details[rng.below(all_details.size)]
+  bye = spelled(edit rng, Cell { opponent: none, color: '-', result: 'H' }, [])
+  [
+    copy "{start} {details}".trim_end(),
+    "{start} {details}{" ".repeat(12 + 10 * rng.below(3))}{bye}",
+    "{start.pad_end(91)}{bye}",
+  ]
+}
+
+fn expect_listed(lines: [Text], at: Int, damaged: Str) {
+  var with_damaged: List<Text> = copy lines
+  with_damaged.insert(at, damaged)
+  messages = messages_for(with_damaged.join("\n"))
+  expect messages.size == 1 and messages[0].starts_with("line {at + 1},")
+}
+
+test "a player's line is listed, whatever other line it's joined to" (seed: u64) {
+  var rng = random.new(seed)
+  lines = varied_lines(edit rng)
+  team = "013 Rooks".pad_end(36) + "0001 1001"
+  for late in late_lines(edit rng) {
+    for other in lookalikes.filter(line => not line.starts_with("###")) + [team] {
+      expect_listed(lines, rng.below(lines.size + 1), other + " ".repeat(rng.below(3)) + late)
+    }
+  }
+}
+
+test "or if it's joined to another player's, however far that one goes" (seed: u64) {
+  var rng = random.new(seed)
+  var lines = varied_lines(edit rng)
+  first = lines.swap_remove(0).pad_end(120)
+  late = late_lines(edit rng)[rng.below(2)]
+  for width in 8..120 {
+    expect_listed(lines, rng.below(lines.size + 1), first.first_chars(width) + late)
+  }
+}
+
+const wrong_codes =
+  "012 013 022 032 042 052 062 072 082 092 102 112 122 132 XXR XXC XXS 002 01 1 0012"
+
+test "or if any other code is typed for its own" (seed: u64) {
+  var rng = random.new(seed)
+  lines = varied_lines(edit rng)
+  for late in late_lines(edit rng) {
+    for code in wrong_codes.words() {
+      expect_listed(lines, rng.below(lines.size + 1), code + late[3..])
+    }
+  }
+}
