@@ -17,6 +17,8 @@ pub fn Span.of(self, line: [Char]) -> Text {
 
 pub const number_span = Span { first: 5, last: 8 }
 pub const details_span = Span { first: 10, last: 79 }
+pub const sex_column = 10
+pub const title_span = Span { first: 11, last: 13 }
 pub const name_span = Span { first: 15, last: 47 }
 pub const rating_span = Span { first: 49, last: 52 }
 pub const points_span = Span { first: 81, last: 84 }

@@ -54,12 +54,13 @@ fn line_ending_of(text: Str) -> LineEnding {
 
 // Includes the number of a player whose line has a mistake in some other field.
 fn player_numbers(lines: [Str]) -> Set<Number> {
-  Set.of(lines.filter(line => line.starts_with(layout.player_code)).filter_map(start_number_in))
+  Set.of(lines.filter(line => line.starts_with(layout.player_code)).filter_map(line => {
+    start_number_in(line.first_chars(layout.number_span.last).char_list())
+  }))
 }
 
-fn start_number_in(line: Str) -> Number? {
-  span = layout.number_span
-  read_number(line.first_chars(span.last).char_list(), span, "a start number") catch _ { none }
+fn start_number_in(line: [Char]) -> Number? {
+  read_number(line, layout.number_span, "a start number") catch _ { none }
 }
 
 fn add_line(edit report: Report, line: Str, line_number: Int, numbers: Set<Number>) {
@@ -68,8 +69,9 @@ fn add_line(edit report: Report, line: Str, line_number: Int, numbers: Set<Numbe
     other = OtherLine { line_number, text: line }
     if other.code() == scoring_code { refuse_other_scoring(line) }
     if other.kind() is :unknown { refuse_damaged_player(line, numbers) }
-    if not players.is_empty() and not other.is_comment() and is_wrapped_end(line, numbers) {
-      fail stray_rounds()
+    if not other.is_comment() {
+      refuse_hidden_player(line, numbers)
+      if not players.is_empty() and is_wrapped_end(line, numbers) { fail stray_rounds() }
     }
 
     edit others = if players.is_empty() { report.frame.header } else { report.frame.footer }
@@ -79,6 +81,7 @@ fn add_line(edit report: Report, line: Str, line_number: Int, numbers: Set<Numbe
 
   chars = line.trim_end().char_list()
   (number, player) = read_player(chars, line_number)
+  refuse_joined_player(chars, rest => begins_as_new_player(rest, numbers))
 
   // A line that's broken inside a number such as 1503001 leaves an end that passes for a player's.
   if layout.char_at(chars, layout.name_span.first) == ' '
@@ -149,14 +152,62 @@ fn refuse_damaged_player(line: Str, numbers: Set<Number>) {
   if has_rounds(line.words().list()) { fail stray_rounds() }
 
   // Other kinds of line have a start number and a name too, but they're about a known player.
-  if start_number_in(line) is some(number)
-      and not numbers.has(number)
-      and layout.name_span.of(line.char_list()).char_list().any(unicode.is_letter) {
-    fail BadField {
-      column: 1,
-      message: "this looks like a player's line, but doesn't begin with 001",
+  if has_new_number_and_name(line.char_list(), numbers) { fail stray_player() }
+}
+
+// A line of any kind may be a player's with the wrong code, or have a player's joined to it.
+fn refuse_hidden_player(line: Str, numbers: Set<Number>) {
+  // The slip may have made the code longer or shorter.
+  code_size = layout.player_code.size
+  padded = (" ".repeat(code_size) + line.trim_end()).char_list()
+  refuse_joined_player(padded[code_size..], rest => is_laid_out_as_player(rest, numbers))
+  for typed_size in 0..=min(code_size + 1, padded.size) {
+    if is_laid_out_as_player(padded[typed_size..], numbers) { fail stray_player() }
+  }
+}
+
+const player_code_chars = layout.player_code.char_list()
+
+fn refuse_joined_player(line: [Char], is_player: fn([Char]) -> Bool) {
+  for at in 1..line.size {
+    if line[at..].starts_with(player_code_chars) and is_player(line[at..]) {
+      fail BadField {
+        column: at + 1,
+        message: "a player's line begins here, with no line break before it",
+      }
     }
   }
+}
+
+fn is_laid_out_as_player(line: [Char], numbers: Set<Number>) -> Bool {
+  begins_as_new_player(line, numbers)
+    or entries_in(line).any(entry => is_unmistakable(entry, numbers))
+}
+
+// FIDE's titles, and their older forms.
+const titles = "gm im fm cm wgm wim wfm wcm g m f c wg wm wf wc"
+
+// It takes the sex and the title to tell a player's line from "012 2027 Club Championship".
+fn begins_as_new_player(line: [Char], numbers: Set<Number>) -> Bool {
+  if layout.char_at(line, layout.sex_column).lower_ascii() is not ' ' | 'm' | 'w' | 'f' {
+    return false
+  }
+
+  title = layout.title_span.of(line).lower_ascii()
+  layout.gap_columns.all(gap => gap > layout.name_span.first or layout.char_at(line, gap) == ' ')
+    and (title.is_blank() or titles.words().has(title.trim()))
+    and layout.char_at(line, layout.name_span.first) != ' '
+    and has_new_number_and_name(line, numbers)
+}
+
+fn has_new_number_and_name(line: [Char], numbers: Set<Number>) -> Bool {
+  start_number_in(line) is some(number)
+    and not numbers.has(number)
+    and layout.name_span.of(line).char_list().any(unicode.is_letter)
+}
+
+fn stray_player() -> BadField {
+  BadField { column: 1, message: "this looks like a player's line, but doesn't begin with 001" }
 }
 
 fn stray_rounds() -> BadField {
@@ -221,8 +272,8 @@ fn entries_in(line: [Char]) -> List<Entry> {
 
 fn is_opponent(word: Str, numbers: Set<Number>) -> Bool {
   digits = word.parse_digits(10) else return false
-  word.size == Field.opponent.width
-    and (digits == 0 or (Number.of(digits) is some(number) and numbers.has(number)))
+  number = Number.of(digits) else return digits == 0
+  word.size == Field.opponent.width and numbers.has(number)
 }
 
 fn is_symbol(word: Str) -> Bool { word.size == 1 and (is_color(word) or is_outcome(word)) }

@@ -169,7 +169,8 @@ test "a line is only taken for a player's if it has both a new start number and 
     "NAT   5x      Egan",
     "NAT    5      1800 ½ - ?",
     "NAT    5 mWIMx{" ".repeat(33)}x",
-    "013    5      Egan",
+    "013   12      Hale",
+    "013    5 Club Egan",
   )
   expect messages_for(each("{line}\n{full_line}", "{full_line}\n{line}")) == []
 }
@@ -179,4 +180,14 @@ test "a mistyped code is listed in order, and a line about an unreadable player 
     "line 2, column 1: this looks like a player's line, but doesn't begin with 001",
     "line 3, column 97: expected a color (w, b or -), but found \"x\"",
   ]
+}
+
+test "a player with no rounds isn't taken for a team, or lost when the first line's code is cut" {
+  (line, listed) = each(("013    5      Egan", 1), ("00\n1    5 wWGM Egan", 2))
+  expect messages_for("{line}\n{full_line}")
+    == ["line {listed}, column 1: this looks like a player's line, but doesn't begin with 001"]
+}
+
+test "a result isn't lost with a blank round that's written as zeros" {
+  expect messages_for("{full_line[..97]}\n0  000").size == 1
 }
