@@ -537,3 +537,39 @@ test "nor does one whose code is mistyped as another kind of line's" with scenar
     expect run_command("check in.trf") == unreadable("line 10, column 1", stray_player)
   })
 }
+
+test "an entry that's typed twice doesn't become a game, without a ruling" with scenarios {
+  stderr = """
+    Round 4: #3 Müller, Jonas names #1 Hale, Ingrid, who doesn't name them back
+      line 5  #3 Müller, Jonas  0001 b 0
+      line 3  #1 Hale, Ingrid   0000 -
+      No change to a single field settles this.
+
+    1 conflict and 0 wrong totals in 7 players and 4 rounds.
+
+    """
+  text = corrected_text().replace("0007 b 1  0001 b 0", "0007 b 1  0001 b 0  0001 b 0")
+  with_report(text, () => {
+    expect run_command("repair in.trf") == CommandResult { exit_code: 1, stderr }
+    expect run_command("repair in.trf --set 4:1-3:1/0").stdout
+      == text.replace("0002 b =  0003 w 1", "0002 b =  0003 w 1  0003 w 1")
+  })
+}
+
+test "a last round that others played is still filled in, and lookalikes are kept" with scenarios {
+  header = """
+    012 Junior Open 2027 - U12
+    022 1200 W 1st Street
+    122 90 min + 30 s
+    132{" ".repeat(88)}27/01/02  27/01/03  27/01/04
+    XXR 5
+    """
+  text = corrected_text().replace("012 Riverside Club Rapid", header)
+    + "{"013 Riverside 2".pad_end(36)}0005 0006 0007\n### {late_entry}"
+  with_report(text.replace("0002 b =  0003 w 1", "0002 b ="), () => {
+    expect run_command("repair in.trf") == CommandResult {
+      stdout: text,
+      stderr: "trfcheck: round 3, #1 Hale, Ingrid: blank becomes 0003 w 1 (left off)\n",
+    }
+  })
+}
