@@ -3,6 +3,7 @@
 // prints.
 import random
 import server/scenarios { run_command }
+import ./correction
 import ./findings
 import ./main as program
 import ./reader
@@ -100,6 +101,11 @@ fn Model.fill_in(edit self, a: Int, round: Int) -> Bool {
   result = "1=0WDL+".char_list().find(cell.result) else return false
   if b >= @rows.size or @cell(b, round) != blank_cell { return false }
   if cell.result != '+' and cell.color == '-' { return false }
+  if @rows[..a].all(cells => length_of(cells) <= round)
+      and @rows[a + 1..].all(cells => length_of(cells) <= round) {
+    return false
+  }
+
   if @named_count(a, round) > 0 or @named_count(b, round) > 1 { return false }
   for other in 0..@rows[b].size {
     if @names(b, a, other) and not @is_agreed(b, other) { return false }
@@ -246,4 +252,25 @@ test "the changes, the copy and the conflicts that remain are the model's" (seed
       expect_model_repair(tangled_rows(edit rng), edit rng)
     }
   })
+}
+
+test "entries that stray past the event's end never give another player a round" (seed: u64) {
+  var rng = random.new(seed)
+  var model = Model { rows: random_rows(edit rng) }
+  (player_count, round_count) = (model.rows.size, model.round_count())
+  stray = rng.below(player_count)
+  edit cells = model.rows[stray]
+  cells.truncate(round_count)
+  for _ in 0..1 + rng.below(3) {
+    cells.push(Cell {
+      opponent: rng.below(player_count),
+      color: "wb-".char_list()[rng.below(3)],
+      result: "1=0WDL+- ".char_list()[rng.below(9)],
+    })
+  }
+
+  corrected = correction.correct(reader.read_report(model.text()).tournament, Map()).tournament
+  for number, player in corrected.players {
+    expect number == stray + 1 or player.entries.size <= round_count
+  }
 }
