@@ -42,7 +42,8 @@ pub fn Agenda.follow(edit self, change: Amendment, tournament: Tournament, menti
       // This player is taken, so whoever else names them may have one repair fewer.
       for other in mentions.of(a, round) { @add(round, other) }
 
-      // A game is only filled in if no conflict holds it back, so that frees no other.
+      // A game is only filled in if no conflict holds it back, and two lines already reach its
+      // round, so that frees no other.
       if change.step is :only_repair { @add_games_left_off(tournament, a, b) }
     }
   }

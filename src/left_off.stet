@@ -10,6 +10,7 @@ pub fn find_other_side(
   number: Number,
   round: Size,
   mentions: Mentions,
+  longest_first: [Number],
 ) -> (Number, Entry)? {
   // It fills a blank, and the two lines then agree.
   claim if result is some((blank, reply)) {
@@ -19,6 +20,9 @@ pub fn find_other_side(
       and reply.opponent == number
       and is_consistent(blank, reply, mine)
   }
+
+  // It's never in a round that no other line reaches.
+  claim if result is not none { is_reached_by_another(tournament, number, round) }
 
   entry = try tournament.entry(number, round)
   opponent = try entry.opponent
@@ -31,7 +35,32 @@ pub fn find_other_side(
 
   // Then the opponent's line may well have the game already, but in the wrong round.
   if names_in_a_conflict(tournament, opponent, number) { return none }
+
+  // A stray entry may be in a round that was never played.
+  if not longest_first.any(other => other != number and reaches(tournament, other, round)) {
+    return none
+  }
+
   (opponent, Entry { opponent: number, color: opposite_color(entry.color), outcome })
+}
+
+spec fn is_reached_by_another(tournament: Tournament, number: Number, round: Size) -> Bool {
+  any other: Number, later: Size {
+    other != number
+      and later >= round
+      and tournament.entry(other, later) is some(entry)
+      and entry != blank_entry
+  }
+}
+
+// Every start number, in the order that's quickest to search for a line that reaches a round.
+pub fn longest_lines_first(tournament: Tournament) -> List<Number> {
+  tournament.players.keys().sorted_by(number => -tournament.player(number).entries.size)
+}
+
+fn reaches(tournament: Tournament, number: Number, round: Size) -> Bool {
+  entries = tournament.player(number).entries[..]
+  entries.find_last_where(entry => entry != blank_entry) is some(last) and last >= round
 }
 
 pub fn names_in_a_conflict(tournament: Tournament, number: Number, named: Number) -> Bool {

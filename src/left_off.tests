@@ -1,11 +1,11 @@
 import ./agreement { find_conflicts }
 import ./samples { tournament_of }
 
-// What #2 gets for #1's game in round 1.
-fn other_side(lines: [Str]) -> Text? {
-  tournament = tournament_of(lines)
+// What #2 gets for #1's game in round 1. A `last` line follows the others.
+fn other_side(lines: [Str], last: Str = "0000 - Z") -> Text? {
+  tournament = tournament_of(lines + [last])
   mentions = Mentions.among(tournament, find_conflicts(tournament))
-  (number, entry) = try find_other_side(tournament, 1, 0, mentions)
+  (number, entry) = try find_other_side(tournament, 1, 0, mentions, longest_lines_first(tournament))
   expect number == 2
   entry.text()
 }
@@ -45,4 +45,11 @@ test "so does a conflict of another round in which the blank's line names the pl
   expect other_side(["0002 w 1  0002 b 1", "          0001 w 0"]) == "0001 b 0"
   expect other_side(["0002 w 1  0002 b 1", ""]) == "0001 b 0"
   expect other_side(["0002 w 1", "          0003 w 0", ""]) == "0001 b 0"
+}
+
+test "some other line has to have an entry in that round or a later one" {
+  game = each("0002 w 1", "0002 w 1  0000 - H")
+  expect other_side([game, ""], last: each("", "0000 -")) is none
+  expect other_side([game, ""], last: each("0000 - Z", "          0000 - H", "0009")) == "0001 b 0"
+  expect other_side([game, "          0000 - Z"], last: "") == "0001 b 0"
 }

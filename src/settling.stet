@@ -32,6 +32,7 @@ pub fn settle_conflicts(edit draft: Draft, rulings: Rulings) {
   claim keeps_ruled(old draft.tournament, draft.tournament, rulings)
 
   conflicts = find_conflicts(draft.tournament)
+  longest_first = left_off.longest_lines_first(draft.tournament)
   var mentions = Mentions.among(draft.tournament, conflicts), agenda = Agenda(conflicts)
   while agenda.take_first() is some((round, number)) {
     // The mentions are kept up to date, as `find_repairs` needs, and each change keeps the claims.
@@ -43,8 +44,8 @@ pub fn settle_conflicts(edit draft: Draft, rulings: Rulings) {
     fault = fault_at(draft.tournament, number, round) else continue
     conflict = Conflict { round, number, fault }
     found = repairs.find_repairs(draft.tournament, conflict, mentions)
-    proposed =
-      fill_in(draft.tournament, conflict, mentions) else only_repair(draft.tournament, found)
+    proposed = fill_in(draft.tournament, conflict, mentions, longest_first)
+      else only_repair(draft.tournament, found)
     if proposed is some(change) and not rulings.has((change.number, round)) {
       spec before = draft.tournament
       spec listed = mentions
@@ -92,13 +93,19 @@ proof fn still_covers(
   claim has.cover(after)
 }
 
-fn fill_in(tournament: Tournament, conflict: Conflict, mentions: Mentions) -> Amendment? {
+fn fill_in(
+  tournament: Tournament,
+  conflict: Conflict,
+  mentions: Mentions,
+  longest_first: [Number],
+) -> Amendment? {
   claim if result is some(change) {
     is_safe(tournament, change) and change.round == conflict.round
   }
 
   round = conflict.round
-  (number, now) = try left_off.find_other_side(tournament, conflict.number, round, mentions)
+  (number, now) =
+    try left_off.find_other_side(tournament, conflict.number, round, mentions, longest_first)
   Amendment { number, round, was: blank_entry, now, step: :left_off }
 }
 

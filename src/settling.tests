@@ -69,3 +69,11 @@ test "a conflict is tried again once one of its two repairs is gone" {
   expect changes(["0003 w 1", "0003 w 1", "0000 b 0", "0000 w H", "0001 b 0"])
     == ["1 #3 0002 b 0", "1 #1 0005 w 1", "1 #4 0000 - H"]
 }
+
+test "whether another line reaches a round goes by the changes so far" {
+  expect changes(["0000 w", "0003 w 1", ""]) == ["1 #1 0000 -  "]
+
+  tournament = tournament_of(["0002 w 1", "", ""])
+  ruled = rulings.parse_lists(["1:3:H"], tournament)
+  expect correction.correct(tournament, ruled).tournament.opponent(2, 0) == 1
+}
