@@ -573,3 +573,13 @@ test "a last round that others played is still filled in, and lookalikes are kep
     }
   })
 }
+
+test "the number at the end of a team's name doesn't become a member" with scenarios {
+  name = each("Juniors Team 2", "Riverside Chess Club Junior Team 2")
+  with_report("{corrected_text()}013 {name}    5    6    7\n", () => {
+    expect run_command("clean in.trf --remove-no-shows") == CommandResult {
+      exit_code: 1,
+      stderr: "trfcheck: line 10 can't be renumbered: the team's name runs into its members, who belong in columns 37-40, 42-45 and so on\n",
+    }
+  })
+}
