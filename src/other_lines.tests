@@ -58,3 +58,40 @@ test "however a team is padded, it's refused or all of its members are renumbere
       == boards.map(number => "{number - 1}")
   }
 }
+
+test "however long its name, a team is refused or keeps its name and its members" (
+  members: [Member; 4],
+  in_name: Member,
+) {
+  ending = each("", "{in_name}", " {in_name}", " {in_name % 8 + 2}", " 0", " 2 {in_name}")
+  boards = members[..each(0, 1, 4)]
+  (space, zeros) = each(("", 0), ("", 4), (" ", 0), (" ", 4))
+  listed = boards.map(number => number.zero_pad(zeros).pad_start(4)).join(" ")
+  renumbered_boards = boards.map(number => "{number - 1}")
+
+  // Any number in the name is also a player's.
+  known: List<Int> = [2, in_name, in_name % 8 + 2] + boards.map(number => Int(number))
+  player = copy tournament_of([""]).player(1)
+  before = Tournament { players: Map.of(known, number => (Number(number), copy player)) }
+  numbers: NewNumbers = Map.of(known, number => (Number(number), Number(number - 1)))
+  for letters in 20..=40 {
+    heading = "013 {"É".repeat(letters)}{ending}"
+    text = heading + " ".repeat(max(36 - heading.char_count(), 0)) + space + listed
+
+    // Such a line is also a sound team's, with a shorter name. README.md gives that limit.
+    if heading.char_count() > 36 and ending != "" and has_members_in_columns(text) { continue }
+    lines = renumber([OtherLine { line_number: 7, text }], before, numbers) catch _ {
+      expect ending != "" or letters > 32 or space != ""  // One that's laid out right is accepted.
+      continue
+    }
+
+    expect lines[0].text.strip_prefix(heading)?.words().map(word => copy word) == renumbered_boards
+  }
+}
+
+fn has_members_in_columns(line: Str) -> Bool {
+  line.char_list()[36..].chunks(5).all(place => {
+    text = copy Text.from_chars(place).trim_suffix(" ")
+    text.size == 4 and text.trim_start().parse_digits(10) is not none
+  })
+}
