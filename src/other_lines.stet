@@ -24,7 +24,7 @@ pub fn renumber(lines: [OtherLine], before: Tournament, numbers: NewNumbers) -> 
 fn renumber_team(line: OtherLine, before: Tournament, numbers: NewNumbers) -> Text {
   heading = line.text.first_chars(team_heading_width)
   listed = line.text[heading.size..]
-  if may_hide_a_member(heading, listed) {
+  if may_hide_a_member(heading, listed) or may_overrun(heading, listed) {
     fail refusal(
       line,
       "the team's name runs into its members, who belong in columns 37-40, 42-45 and so on",
@@ -54,6 +54,16 @@ fn may_hide_a_member(heading: Str, listed: Str) -> Bool {
   first = listed.words().first() else return true
   name.char_count() >= team_heading_width - 1
     or not listed.starts_with(first.pad_start(member_width))
+}
+
+// A name that reaches column 35 may go on past its columns, and end in a number. So what follows it
+// is only taken for members if they're all in their own columns.
+fn may_overrun(heading: Str, listed: Str) -> Bool {
+  heading.trim_end().char_count() >= team_heading_width - 1
+    and not listed.bytes.chunks(member_width + 1).all(place => {
+      place.trim().is_empty()
+        or (place.trim_end().size == member_width and place.words().count() == 1)
+    })
 }
 
 fn refusal(line: OtherLine, reason: Str) -> CantRenumber {

@@ -9,6 +9,8 @@ fn renumbered(text: Str) -> Text {
 }
 
 expect renumbered("{team}0003 0002    1 0000") == "{team}   2    1"
+expect renumbered("013 {"x".repeat(32)}0003         1  ") == "013 {"x".repeat(32)}   2    1"
+expect renumbered("013 {"x".repeat(30)}  3 1") == "013 {"x".repeat(30)}     2    1"
 expect renumbered("013 Empty") == "013 Empty"
 expect renumbered("{"013".pad_end(36)}3 1") == "{"013".pad_end(36)}   2    1"
 expect renumbered("012 Open 3") == "012 Open 3"
