@@ -1,9 +1,11 @@
 # Notes
 
 ## Open questions
-- Should `standings --round N` overlook a conflict after round N that isn't a pairing? Taken as no.
-  The ticket lets off only pairings, and rule 1 is about the whole report. So a later game that's on
-  one line only, or has its result on one line only, still stops the standings.
+- Should `repair` print the conflicts that remain on standard output? Taken as no. The ticket's case
+  of an entry that's typed twice has them there, but its words don't ask for that. The ticket that
+  added `repair`, and two of its cases, have them on standard error with no other output, and
+  standard output is where the copy goes. So that case gets its text and exit code, on standard
+  error.
 
 ## Rules that must always hold
 1. A report is ranked or cleaned, or a corrected copy written, only if every played game is then on
@@ -26,6 +28,11 @@
    listed.
 10. No result or bye from after round N counts in the points or tiebreaks that `--round N` prints.
     Without `--round`, the whole report counts, and a pairing is a conflict in any round.
+11. A player's line that's wrapped, joined to another line or mistyped in its code is refused, or
+    keeps its player and all of its rounds. README.md lists every exception.
+12. Renumbering never adds a member to a team, or changes its name. README.md gives the limit.
+13. A sound report isn't refused because its title, dates, time control or teams look a little like
+    rounds.
 
 ## Other rules
 - The layout is FIDE's Tournament Report File (TRF16).
@@ -47,9 +54,9 @@
   and each such line is listed. So does a line of an unknown kind that has rounds in it, or only
   spaces and stray marks before its `001`. To leave a player's line out, begin it with `###`.
 - A line of an unknown kind is also unreadable if columns 5-8 hold a start number that no player's
-  line has, and columns 15-47 hold a letter of any script. So a player with a mistyped code and no
-  rounds is still missed if they have no name or another player's number, or if the slip has moved
-  their number or name out of those columns, as `0001` does to a number of one digit.
+  line has, and columns 15-47 hold a letter of any script.
+- Below the first player, a line of nothing but colors, results, zeros and start numbers of four
+  digits is unreadable, even if it would only have added blank rounds.
 - An XXS line is one whose first three characters are `XXS`, so one that's indented or in small
   letters isn't read for scoring. Like the points column, a value has at most four characters.
 - A line that stops early is blank in the later rounds.
@@ -67,13 +74,13 @@
 - `--remove-no-shows` also closes any gaps in the start numbers, and updates team (013) lines. It's
   refused if nobody would be left. If a number would change, it's also refused for a team member
   who isn't in the report, or for an unknown kind of line, such as XXP, that may hold start numbers.
-  So is a team whose name ends in a digit that could be a member's number. To be taken for part of
-  the name, it has to end before column 35, and the first member has to be in columns 37-40.
 - For `repair`, the report's rounds are those that `check` counts in it, before any line is moved.
 - For "exactly one move", only the moves that are allowed count.
 - A line ends at its last entry that isn't blank, so a move may take its entries past one that
   stays. A player who names themselves, or a number that nobody has, isn't named back.
 - Rulings come after the moves, so they're about the rounds that the entries have been moved to.
+- Whether another line reaches the round of a game that's left off goes by the report as repaired
+  so far. So a ruling's entry counts, and one that has been made blank doesn't.
 - `--set` may be given more than once, and there may be spaces around a ruling. An empty ruling is
   malformed, and one that's repeated gives its players a second entry.
 - An entry that two steps change is listed for each. If it ends up as it was, it keeps its bytes. A

@@ -23,8 +23,9 @@ also write a corrected copy, and a clean report without the players who never ca
 Only you know which is true, so give `repair` a ruling, as below. `standings` and `clean` refuse a
 report that still has a conflict, except for the pairings that `--round` allows. `clean` fills in
 the points and rank columns, and adds the standings with their tiebreak scores as `###` comment
-lines. Without `--out`, `clean` and `repair` print the report. `check` and `standings` read standard
-input if the file is `-`.
+lines. It takes every line that begins with `### | ` for its own earlier standings, and replaces it,
+so begin your own comments in another way. Without `--out`, `clean` and `repair` print the report.
+`check` and `standings` read standard input if the file is `-`.
 
 The exit code is 0 if all is well, 1 if the report needs correcting, 2 for a wrong command line or
 a report that can't be read, and 3 if the output couldn't be written.
@@ -47,7 +48,8 @@ later result or bye counts, and every player is listed, even one who joined late
 
 - The report may have pairings for later rounds, even where other games already have results. A
   *pairing* is two lines that name each other in a round, with opposite colors and no results yet.
-  In round N or earlier, it's a conflict. Any other conflict stops the standings, whatever its round.
+  In round N or earlier, it's a conflict. Any other conflict stops the standings, even one after
+  round N, such as a result that's on one line only.
 - A points column is still compared with all of its line's results.
 - N is from 1 to the number of rounds that `check` counts. The other commands don't take `--round`.
 
@@ -89,7 +91,9 @@ a *blank* has no opponent, color or result.
      a second entry in a round is a wrong command line.
 3. **Left off.** A names B, with `+` or with a played result and a color, and B's entry is blank. In
    that round, nobody names A, and nobody else names B. Then B gets the other side of the game,
-   unless B's line names A in a conflict of another round.
+   unless B's line names A in a conflict of another round. Some line other than A's has to have an
+   entry that isn't blank, in that round or a later one. Otherwise the round may never have been
+   played, so the conflict remains: delete the entry, or give a ruling.
 4. **Only repair.** Where `check` would list just one repair, it's made, unless it changes an
    opponent to `0000`, or replaces a result that isn't blank. Where two lines both name a player and
    either would fit, the lower start number gets the game. **This is a guess,** which a ruling
@@ -97,6 +101,9 @@ a *blank* has no opponent, color or result.
 
 Steps 3 and 4 are repeated, each time on the first conflict in `check`'s order that either applies
 to, until there's none.
+
+**An entry that's typed on the wrong player's line can lead `repair` to give the game to that
+player.** A ruling overrides it.
 
 ## A player's line
 | Columns | Field |
@@ -113,6 +120,41 @@ to, until there's none.
 | played game | `1` `=` `0`, or unrated `W` `D` `L` | opposite colors, and `1`/`0`, `=`/`=`, `W`/`L` or `D`/`D` |
 | forfeit | `+` `-` | `+`/`-` or `-`/`-`, with opposite colors or none. It may instead have no opponent and no color |
 | bye | `F` or `U` (1 point), `H` (½), `Z` or blank (0) | no opponent and no color |
+
+## Damaged lines
+A player's line that's wrapped, joined to another line or mistyped in its code makes the report
+unreadable, with the line listed, or else keeps its player and all of its rounds. These are the
+exceptions, where it can't be told from a sound line.
+
+- A line that begins with `###` is a comment, whatever it holds or is joined to it.
+- **Wrapped.** The end of the line can be missed if:
+  - it has no round with a `w`, a `b` or a result other than `1` and `0`, as in `122 - 1`. If it has
+    no rounds at all, the player stays, without the rest of their number, details or points.
+  - each such round names somebody who isn't in the report.
+  - its only such round is written `013 B` or `013 W` at its very start, as a team of that name is.
+  - it has a second mistake, so that it no longer fits the columns of a player's line.
+  - it begins with `001`, and reads as a player's line with a name in column 15.
+- **Joined or mistyped.** The line is known by its start or by its rounds, and can be missed if it
+  has neither, or if more than four characters were typed for its code.
+  - Its start needs a number that no other player has, a sex that's `m`, `w`, `f` or blank, and a
+    name that begins in column 15 and has a letter. Its title has to be blank, or `GM`, `IM`, `FM`,
+    `CM`, `g`, `m`, `f` or `c`, with or without a `W` in front. Letters may be in either case.
+  - Its rounds need to fit their columns, and include one that wouldn't be missed if it were wrapped.
+    They don't help if it's joined to another player's line, and may then be read as that player's.
+
+In turn, a sound line is refused if it's laid out just like a damaged one. The title
+`012 2027 W GM Norm` reads as a player's start, and below the first player, `012 B 1` can read as a
+round against #12. Reword such a line, or begin it with `###`.
+
+## Teams
+A team's line has `013`, its name in columns 5-36, and its members in 37-40, 42-45 and so on.
+Renumbering keeps the name, and adds no member. If a number would change, `--remove-no-shows` exits
+with 1 and names the line where the name may have run into the members:
+- A name that reaches column 35 needs every member in their own columns.
+- A name that ends in a digit has to end before column 35, with the first member in columns 37-40.
+
+The limit is a number at the end of a name that's too long. It's taken for a member if it ends in
+column 40 and the rest are in their columns, or if columns 35 and 36 before it are both blank.
 
 ## Scoring
 Only 1-½-0 scoring is supported. Each word after `XXS` on an XXS line has to be `CODE=VALUE`, with a
@@ -166,8 +208,9 @@ printed tables and messages, and the exit codes, are only tested too.
 - **Corrections.** Without a ruling, `repair` changes no agreed game, and each result is still on
   its line: in its own round, or moved along with the rest of the line. Every ruling is obeyed. The
   corrected rounds differ from the report's by just the listed changes, each with its true old
-  entry, and are only written if they have no conflict. Which changes are made is only tested, and
-  so is keeping the rest of the report as it was.
+  entry, and are only written if they have no conflict. The other side of a game that's left off is
+  only worked out if another line has an entry in that round or a later one. Otherwise, which
+  changes are made is only tested, and so is keeping the rest of the report as it was.
 - **Ranks.** A player's points are the exact sum of their results, in half points. Every player is
   ranked once, and more points always means a better rank. On equal points, the first of the chosen
   tiebreaks that differs decides, and players share a rank exactly when they're level on them all.
@@ -201,8 +244,9 @@ and writes nothing, which no report is known to cause. This check can't be skipp
 ## What's only tested
 - Reading the file, and the layout of what's written, against examples and a plain model. The
   model's random tournaments have late entries, withdrawals and each way to write a forfeit. A line
-  that's wrapped, has slipped or has a mistyped code is refused, or keeps its rounds. One whose code
-  was typed over is refused even if it has no rounds yet. NOTES.md has the exceptions.
+  that has slipped is refused or keeps its rounds, with the exception in NOTES.md.
+- "Damaged lines", by breaking random lines at every column, joining them to other lines and giving
+  them other codes, and that titles, dates, time controls and teams that look like rounds are kept.
 - That an XXS line with another value for any code is refused, and that the usual values change no
   answer.
 - Grouping and wording the conflicts and repairs. On random reports, each printed repair is typed in
@@ -217,7 +261,8 @@ and writes nothing, which no report is known to cause. This check can't be skipp
   another but not all have met.
 - The tables that `--round` prints, against the model, after each round of random tournaments that
   have pairings. Which values of N are taken, and that totals are compared with the whole line.
-- Renumbering team lines, however they're padded, reading the command line, and the exit codes.
+- Renumbering team lines, however they're padded or named, reading the command line, and the exit
+  codes.
 - That `--out` is written completely or not at all. That a link to the report is refused, as `--out`
   or as standard output, and that other files and pipes aren't.
 - The columns and the tiebreak rules were written from memory, and haven't been compared with FIDE's

@@ -583,3 +583,21 @@ test "the number at the end of a team's name doesn't become a member" with scena
     }
   })
 }
+
+test "clean replaces every line that begins as its standings do" with scenarios {
+  with_report("### Prizes\n### | 1 | Ames | 100 |\n{quad}", () => {
+    stdout = run_command("clean in.trf").stdout
+    expect stdout.starts_with("### Prizes\n001 ") and not stdout.contains("100 |")
+  })
+}
+
+test "a game that's typed on the wrong line goes to that player, unless it's ruled" with scenarios {
+  text = corrected_text()
+    .replace("0003 b -\n", "0003 b -  0006 w 1\n")
+    .replace("0001 b 0  0006 w 1", "0001 b 0          ")
+  with_report(text, () => {
+    expect run_command("repair in.trf").stdout == text.replace("0005 b 0", "0004 b 0")
+    expect run_command("repair in.trf --set 2:5-6:1/0,2:4:Z").stdout
+      == corrected_text().replace("0003 b -\n", "0003 b -  0000 - Z\n")
+  })
+}
