@@ -1,12 +1,5 @@
 # Notes
 
-## Open questions
-- Should `repair` print the conflicts that remain on standard output? Taken as no. The ticket's case
-  of an entry that's typed twice has them there, but its words don't ask for that. The ticket that
-  added `repair`, and two of its cases, have them on standard error with no other output, and
-  standard output is where the copy goes. So that case gets its text and exit code, on standard
-  error.
-
 ## Rules that must always hold
 1. A report is ranked or cleaned, or a corrected copy written, only if every played game is then on
    both players' lines, with opposite colors and compatible results. A report whose lines agree has
@@ -16,75 +9,71 @@
 3. Scores are exact, in half points, and nobody ranks below a player with fewer points.
 4. A bye or a forfeit never counts as a played game, and never turns into one. Filling a blank, or
    following a ruling, isn't turning one into a game.
-5. Renumbering never changes who met whom, and nobody who played or scored is removed.
+5. Renumbering never changes who met whom, and nobody who played or scored is removed. It never
+   adds a member to a team or changes its name, within the limit in README.md.
 6. The director's own report is never overwritten, and no command's output is added to the report
-   that it was given by name. But a single `>` empties the file before the program starts, standard
-   error isn't covered, and neither is a report that's read from `-`. `--help` runs no command, so
-   its text goes wherever it's sent.
+   that it was given by name. README.md lists what this doesn't cover.
 7. A report whose XXS line asks for other scoring is never passed, ranked or rewritten.
-8. Without a ruling, `repair` changes no game or forfeit on which both lines agree, and no result
-   that the director wrote is changed or lost.
-9. A corrected copy has no conflicts, obeys every ruling, and differs from the report only as
-   listed.
-10. No result or bye from after round N counts in the points or tiebreaks that `--round N` prints.
-    Without `--round`, the whole report counts, and a pairing is a conflict in any round.
-11. A player's line that's wrapped, joined to another line or mistyped in its code is refused, or
-    keeps its player and all of its rounds. README.md lists every exception.
-12. Renumbering never adds a member to a team, or changes its name. README.md gives the limit.
-13. A sound report isn't refused because its title, dates, time control or teams look a little like
-    rounds.
+8. A corrected copy has no conflicts, obeys every ruling, and differs from the report only as
+   listed. Without a ruling, `repair` changes no game or forfeit on which both lines agree, and no
+   result that the director wrote is changed or lost.
+9. No result or bye from after round N counts in the points or tiebreaks that `--round N` prints.
+10. A player's line that's wrapped, joined to another line or mistyped in its code is refused, or
+    keeps its player and all of its rounds. A sound report isn't refused because its title, dates,
+    time control or teams look a little like rounds. README.md lists the exceptions to both.
 
 ## Other rules
-- The layout is FIDE's Tournament Report File (TRF16).
-- 0-0 and ½-0 are conflicts, even if an arbiter awarded them as a penalty.
-- A player whose only points are from byes isn't a no-show, and stays.
-- A bye for a later round counts in its player's points, so standings in mid-tournament include it,
-  unless `--round` leaves it out.
-- `--round N` ranks the report as if its later columns were cut off. So if round N hasn't been
-  paired, its byes count in the points, and the tiebreaks stop at the last round that has been.
-- N is written in digits alone, so `02` is round 2, and `+2` and `2.0` are refused. A wrong N is
-  reported ahead of any conflict.
-- Only `--system` chooses the system, whatever the report's 092 line says.
+
+### Reading a report
 - A column is a character. A file that isn't UTF-8 is read a byte to a column, shown as Latin-1,
-  and written back with the same bytes. A UTF-8 file that was padded by bytes is refused. But a line
-  that has slipped by exactly a whole round is only noticed by its points, written as in `2.0`.
-- Lines may end in LF, CR LF or CR, and the clean report keeps the style, or uses LF if there's
-  none. Letters in a color or a result may be in either case.
-- Text between fields, a repeated start number or a malformed field makes the report unreadable,
-  and each such line is listed. So does a line of an unknown kind that has rounds in it, or only
-  spaces and stray marks before its `001`. To leave a player's line out, begin it with `###`.
-- A line of an unknown kind is also unreadable if columns 5-8 hold a start number that no player's
-  line has, and columns 15-47 hold a letter of any script.
-- Below the first player, a line of nothing but colors, results, zeros and start numbers of four
-  digits is unreadable, even if it would only have added blank rounds.
+  and written back with the same bytes. Lines may end in LF, CR LF or CR.
+- Letters in a color or a result may be in either case.
+- A line ends at its last entry that isn't blank, and is blank in the later rounds.
+- Every line that makes the report unreadable is listed. Besides those in README.md, these do:
+  - a player's line with text between its fields, a malformed field or a repeated start number. So a
+    UTF-8 file that was padded by bytes is refused. But a line that has slipped by exactly a whole
+    round is only noticed by its points, written as in `2.0`.
+  - a line of an unknown kind that has rounds in it, or only spaces and stray marks before its
+    `001`, or that has a new start number in columns 5-8 and a letter of any script in 15-47.
+  - below the first player, a line of nothing but colors, results, zeros and start numbers of four
+    digits, even if it would only have added blank rounds.
 - An XXS line is one whose first three characters are `XXS`, so one that's indented or in small
   letters isn't read for scoring. Like the points column, a value has at most four characters.
-- A line that stops early is blank in the later rounds.
-- A repair never parts two players who name each other, and never leaves a player without an
-  opponent while another line names them. One that makes a points column add up is listed first.
+
+### `check` and `standings`
+- 0-0 and ½-0 are conflicts, even if an arbiter awarded them as a penalty.
+- A repair that makes a points column add up is listed first.
 - A wrong points column fails `check`. `standings` and `clean` point it out, and use the results.
   The rank column isn't checked, since it depends on the tiebreaks.
-- `clean` writes players in start number order, recounts the 062 and 072 lines, replaces its own
-  earlier standings, and copies the other lines. Those between players move below them. It writes
-  no byte order mark.
+- Only `--system` chooses the system, whatever the report's 092 line says.
+- If round N hasn't been paired, `--round N` counts its byes in the points, and the tiebreaks stop
+  at the last round that has been.
+- N is written in digits alone, so `02` is round 2, and `+2` and `2.0` are refused. A wrong N is
+  reported ahead of any conflict.
+
+### `clean`
+- `clean` writes players in start number order, recounts the 062 and 072 lines, and copies the other
+  lines. Those between players move below them. It keeps the report's style of line ending, or uses
+  LF if there's none, and writes no byte order mark.
 - `clean` refuses a score of 100 or more, which the points column can't hold. It also refuses a
   report that mixes encodings, if a player's line would read differently once other lines are gone.
 - A forfeit against a removed player keeps its result, as `0000 - +` or `0000 - -`. In a round robin
   it then counts as a free round, so removing a no-show can change `BH-C1` and `BH-M1`.
-- `--remove-no-shows` also closes any gaps in the start numbers, and updates team (013) lines. It's
-  refused if nobody would be left. If a number would change, it's also refused for a team member
-  who isn't in the report, or for an unknown kind of line, such as XXP, that may hold start numbers.
-- For `repair`, the report's rounds are those that `check` counts in it, before any line is moved.
-- For "exactly one move", only the moves that are allowed count.
-- A line ends at its last entry that isn't blank, so a move may take its entries past one that
-  stays. A player who names themselves, or a number that nobody has, isn't named back.
-- Rulings come after the moves, so they're about the rounds that the entries have been moved to.
-- Whether another line reaches the round of a game that's left off goes by the report as repaired
-  so far. So a ruling's entry counts, and one that has been made blank doesn't.
+- `--remove-no-shows` closes any gaps in the start numbers, even if it removes nobody. It's refused
+  if nobody would be left. If a number would change, it's also refused for a team member who isn't
+  in the report, or for an unknown kind of line, such as XXP, that may hold start numbers.
+
+### `repair`
+- The report's rounds are those that `check` counts in it, before any line is moved.
+- For "exactly one move", only the moves that are allowed count. A move may take a line's entries
+  past one that stays. A player who names themselves, or a number that nobody has, isn't named back.
 - `--set` may be given more than once, and there may be spaces around a ruling. An empty ruling is
   malformed, and one that's repeated gives its players a second entry.
-- An entry that two steps change is listed for each. If it ends up as it was, it keeps its bytes. A
-  ruling that a line already follows isn't listed for that line, but still protects its entry.
+- A ruling is about the round that an entry has been moved to. One that a line already follows isn't
+  listed for that line, but still protects its entry.
+- Whether another line reaches the round of a game that's left off goes by the report as repaired
+  so far. So a ruling's entry counts, and one that has been made blank doesn't.
+- An entry that two steps change is listed for each. If it ends up as it was, it keeps its bytes.
 - A line that `repair` changes loses its trailing tabs as well as its spaces.
 - If conflicts remain, `repair` prints all that `check` would say of the report as far as it was
   repaired, with the wrong totals. That may suggest changing an entry that a ruling set.
