@@ -1,9 +1,9 @@
 // These tests run the real main on a simulated machine.
 import server/scenarios { CommandResult, check_all_or_nothing, read_file, run_command, write_file }
-import ./samples { harbour, player_line, report_text }
-
-fn with_report(text: Str, scene: fn()) {
-  scenarios.run(main, autostart: false, files: [("in.trf", text)], scene)
+import ./runs { refused, stopped, unreadable, with_report }
+import ./samples {
+  corrected, harbour, joined_player, late_entry, player_line, quad, report_text, stray_player,
+  stray_rounds, submitted,
 }
 
 test "check passes a report whose lines agree, from a file or standard input" with scenarios {
@@ -24,13 +24,10 @@ test "check exits with 1 for a conflict" with scenarios {
 
 test "a report that can't be read exits with 2" with scenarios {
   with_report(report_text(["0002 x 1"]), () => {
-    expect run_command("check in.trf") == CommandResult {
-      exit_code: 2,
-      stderr: "trfcheck: line 1, column 97: expected a color (w, b or -), but found \"x\"\n",
-    }
+    expect run_command("check in.trf")
+      == unreadable("line 1, column 97", "expected a color (w, b or -), but found \"x\"")
 
-    expect run_command("check missing")
-      == CommandResult { exit_code: 2, stderr: "trfcheck: \"missing\": no such file or folder\n" }
+    expect run_command("check missing") == stopped(2, "\"missing\": no such file or folder")
   })
 }
 
@@ -48,10 +45,7 @@ test "standings counts the results, whatever the points column says" with scenar
 test "a report with a conflict isn't ranked or rewritten" with scenarios {
   command = each("standings in.trf", "clean in.trf", "clean in.trf --out out.trf")
   with_report(report_text(["0002 w 1", "0001 b 1"]), () => {
-    expect run_command(command) == CommandResult {
-      exit_code: 1,
-      stderr: "trfcheck: the report has conflicts, which `trfcheck check` lists\n",
-    }
+    expect run_command(command) == refused
 
     expect read_file("out.trf") is none
   })
@@ -80,7 +74,7 @@ test "the report itself is never overwritten" with scenarios {
   text = report_text(["0000 - H"])
   with_report(text, () => {
     expect run_command("{command} in.trf --out ./in.trf")
-      == CommandResult { exit_code: 2, stderr: "trfcheck: --out can't be the report itself\n" }
+      == stopped(2, "--out can't be the report itself")
     expect read_file("in.trf") == text
   })
 }
@@ -119,8 +113,7 @@ test "removal is refused if it would leave nobody, or a stale start number" with
     ),
   )
   with_report(text, () => {
-    expect run_command("clean in.trf --remove-no-shows")
-      == CommandResult { exit_code: 1, stderr: "trfcheck: {message}\n" }
+    expect run_command("clean in.trf --remove-no-shows") == stopped(1, message)
   })
 }
 
@@ -143,15 +136,10 @@ test "a clean report that wouldn't read back isn't written" with scenarios {
 
 test "clean refuses a score of 100" with scenarios {
   with_report(report_text(["0000 - F  ".repeat(100)]), () => {
-    expect run_command("clean in.trf") == CommandResult {
-      exit_code: 1,
-      stderr: "trfcheck: line 1: the points column can't hold 100 points or more\n",
-    }
+    expect run_command("clean in.trf")
+      == stopped(1, "line 1: the points column can't hold 100 points or more")
   })
 }
-
-const submitted: [u8] = embed "../examples/submitted.trf"
-const corrected: [u8] = embed "../examples/corrected.trf"
 
 test "the README's example reports" with scenarios {
   scenarios.run(main, autostart: false, () => {
@@ -173,17 +161,11 @@ test "the README's faulty report needs one ruling" with scenarios {
     )
 
     run = run_command("repair in.trf --set 3:7-5:=/=")
-    expect run.exit_code == 0 and run.stdout.bytes == corrected
+    expect run.exit_code == 0 and run.stdout == corrected
     expect run.stderr
       == "trfcheck: round 3, #7 Tan, Mei: 0005 b = becomes 0005 w = (ruling)\n{made}"
   })
 }
-
-// Bell would have 4 points by 3-1-0, and Ames 3.
-const quad = player_line(1, "Ames", "0002 w =  0003 b =  0004 w =")
-  + player_line(2, "Bell", "0001 b =  0004 w 1  0003 b 0")
-  + player_line(3, "Cruz", "0004 w 1  0001 w =  0002 w 1")
-  + player_line(4, "Dunn", "0003 b 0  0002 b 0  0001 b =")
 
 const quad_passed = CommandResult {
   stdout: "0 conflicts and 0 wrong totals in 4 players and 3 rounds.\n",
@@ -197,10 +179,8 @@ test "a report that asks for other scoring isn't passed, ranked or rewritten" wi
     ("XXS 3-1-0\n{quad}", "line 1, column 5", "3-1-0"),
   )
   with_report(text, () => {
-    expect run_command("{command} in.trf") == CommandResult {
-      exit_code: 2,
-      stderr: "trfcheck: {place}: XXS has \"{word}\", but only 1-½-0 scoring is supported\n",
-    }
+    expect run_command("{command} in.trf")
+      == unreadable(place, "XXS has \"{word}\", but only 1-½-0 scoring is supported")
 
     expect read_file("out.trf") is none
   })
@@ -216,10 +196,8 @@ test "an XXS line that asks for 1-½-0 is accepted, and copied" with scenarios {
 
 test "a player with a mistyped code and no rounds yet doesn't vanish" with scenarios {
   with_report("{quad}OO1    5      {"Egan".pad_end(34)}1800\n", () => {
-    expect run_command(each("check in.trf", "standings in.trf", "clean in.trf")) == CommandResult {
-      exit_code: 2,
-      stderr: "trfcheck: line 5, column 1: this looks like a player's line, but doesn't begin with 001\n",
-    }
+    expect run_command(each("check in.trf", "standings in.trf", "clean in.trf"))
+      == unreadable("line 5, column 1", stray_player)
   })
 }
 
@@ -283,10 +261,8 @@ test "rulings replace what the lines said, and each change is listed" with scena
 
 test "a wrong ruling is a wrong command line" with scenarios {
   with_report(harbour, () => {
-    expect run_command("repair in.trf --set 4:2-3:0/1,4:3:H") == CommandResult {
-      exit_code: 2,
-      stderr: "trfcheck: the ruling \"4:3:H\" gives #3 a second entry in round 4\n",
-    }
+    expect run_command("repair in.trf --set 4:2-3:0/1,4:3:H")
+      == stopped(2, "the ruling \"4:3:H\" gives #3 a second entry in round 4")
 
     expect run_command("repair in.trf --set ''").exit_code == 2
   })
@@ -409,11 +385,6 @@ test "pairings stop the standings, unless they come after --round" with scenario
   })
 }
 
-const refused = CommandResult {
-  exit_code: 1,
-  stderr: "trfcheck: the report has conflicts, which `trfcheck check` lists\n",
-}
-
 test "any other conflict after --round still stops the standings" with scenarios {
   (was, now) = each(
     ("0004 b 1\n", "0004 b 0\n"),
@@ -471,19 +442,15 @@ test "--round lists a later entrant, and compares totals with the whole line" wi
 test "a round that the report doesn't have is a wrong command line" with scenarios {
   round = each("0", "6", "-1", "+2", "2.0", " 2", "two", "-x", "", "99999999999999999999")
   with_report(under_way, () => {
-    expect run_command("standings in.trf --round '{round}'") == CommandResult {
-      exit_code: 2,
-      stderr: "trfcheck: --round \"{round}\" isn't a round of the report, which has 5 rounds\n",
-    }
+    expect run_command("standings in.trf --round '{round}'")
+      == stopped(2, "--round \"{round}\" isn't a round of the report, which has 5 rounds")
   })
 }
 
 test "before the first round, there's none to give --round" with scenarios {
   with_report(report_text(["", "0000 -"]), () => {
-    expect run_command("standings in.trf --round 1") == CommandResult {
-      exit_code: 2,
-      stderr: "trfcheck: --round \"1\" isn't a round of the report, which has 0 rounds\n",
-    }
+    expect run_command("standings in.trf --round 1")
+      == stopped(2, "--round \"1\" isn't a round of the report, which has 0 rounds")
   })
 }
 
@@ -494,17 +461,9 @@ test "only standings takes --round" with scenarios {
   })
 }
 
-fn corrected_text() -> Str { corrected.utf8() else panic("the example is UTF-8") }
-
-fn unreadable(place: Str, message: Str) -> CommandResult {
-  CommandResult { exit_code: 2, stderr: "trfcheck: {place}: {message}\n" }
-}
-
-const stray_rounds = "this line has a player's rounds, but doesn't begin with 001"
-
 test "a bye that was wrapped onto the next line isn't lost" with scenarios {
   bye = each("0000 - U", "0000   U")
-  with_report(corrected_text().replace("0005 b 0  0000 - U", "0005 b 0\n{bye}"), () => {
+  with_report(corrected.replace("0005 b 0  0000 - U", "0005 b 0\n{bye}"), () => {
     expect run_command("{each("standings", "clean")} in.trf")
       == unreadable("line 9, column 1", stray_rounds)
   })
@@ -520,20 +479,16 @@ test "nor are rounds whose first opponent begins like a kind of line" with scena
   })
 }
 
-const stray_player = "this looks like a player's line, but doesn't begin with 001"
-const joined_player = "a player's line begins here, with no line break before it"
-const late_entry = player_line(8, "Late, Lee", "0000 - H  0000 - H  0000 - H", points: "1.5")
-
 test "a late entry that's joined to the last line doesn't vanish" with scenarios {
   last = each("072 6", "XXR 5", "{"013 Riverside".pad_end(36)}0005 0006 0007")
-  with_report(corrected_text() + last + late_entry, () => {
+  with_report(corrected + last + late_entry, () => {
     expect run_command("{each("check", "clean")} in.trf")
       == unreadable("line 10, column {last.size + 1}", joined_player)
   })
 }
 
 test "nor does one whose code is mistyped as another kind of line's" with scenarios {
-  with_report(corrected_text() + each("012", "013") + late_entry[3..], () => {
+  with_report(corrected + each("012", "013") + late_entry[3..], () => {
     expect run_command("check in.trf") == unreadable("line 10, column 1", stray_player)
   })
 }
@@ -548,7 +503,7 @@ test "an entry that's typed twice doesn't become a game, without a ruling" with 
     1 conflict and 0 wrong totals in 7 players and 4 rounds.
 
     """
-  text = corrected_text().replace("0007 b 1  0001 b 0", "0007 b 1  0001 b 0  0001 b 0")
+  text = corrected.replace("0007 b 1  0001 b 0", "0007 b 1  0001 b 0  0001 b 0")
   with_report(text, () => {
     expect run_command("repair in.trf") == CommandResult { exit_code: 1, stderr }
     expect run_command("repair in.trf --set 4:1-3:1/0").stdout
@@ -564,7 +519,7 @@ test "a last round that others played is still filled in, and lookalikes are kep
     132{" ".repeat(88)}27/01/02  27/01/03  27/01/04
     XXR 5
     """
-  text = corrected_text().replace("012 Riverside Club Rapid", header)
+  text = corrected.replace("012 Riverside Club Rapid", header)
     + "{"013 Riverside 2".pad_end(36)}0005 0006 0007\n### {late_entry}"
   with_report(text.replace("0002 b =  0003 w 1", "0002 b ="), () => {
     expect run_command("repair in.trf") == CommandResult {
@@ -576,11 +531,11 @@ test "a last round that others played is still filled in, and lookalikes are kep
 
 test "the number at the end of a team's name doesn't become a member" with scenarios {
   name = each("Juniors Team 2", "Riverside Chess Club Junior Team 2")
-  with_report("{corrected_text()}013 {name}    5    6    7\n", () => {
-    expect run_command("clean in.trf --remove-no-shows") == CommandResult {
-      exit_code: 1,
-      stderr: "trfcheck: line 10 can't be renumbered: the team's name runs into its members, who belong in columns 37-40, 42-45 and so on\n",
-    }
+  with_report("{corrected}013 {name}    5    6    7\n", () => {
+    expect run_command("clean in.trf --remove-no-shows") == stopped(
+      1,
+      "line 10 can't be renumbered: the team's name runs into its members, who belong in columns 37-40, 42-45 and so on",
+    )
   })
 }
 
@@ -592,12 +547,12 @@ test "clean replaces every line that begins as its standings do" with scenarios 
 }
 
 test "a game that's typed on the wrong line goes to that player, unless it's ruled" with scenarios {
-  text = corrected_text()
+  text = corrected
     .replace("0003 b -\n", "0003 b -  0006 w 1\n")
     .replace("0001 b 0  0006 w 1", "0001 b 0          ")
   with_report(text, () => {
     expect run_command("repair in.trf").stdout == text.replace("0005 b 0", "0004 b 0")
     expect run_command("repair in.trf --set 2:5-6:1/0,2:4:Z").stdout
-      == corrected_text().replace("0003 b -\n", "0003 b -  0000 - Z\n")
+      == corrected.replace("0003 b -\n", "0003 b -  0000 - Z\n")
   })
 }

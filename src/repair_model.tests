@@ -1,4 +1,4 @@
-// Runs `repair` on random faulty reports, and compares it with a plain model of the ticket's steps.
+// Runs `repair` on random faulty reports, and compares it with a plain model of README.md's steps.
 // The model starts from the top after each change. Of the program, it only asks what `check`
 // prints.
 import random

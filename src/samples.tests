@@ -27,7 +27,25 @@ pub fn messages_for(text: Str) -> List<Text> {
   []
 }
 
-// The ticket's report, in which Frey entered in round 2.
+// The reasons for refusing a damaged line.
+pub const stray_rounds = "this line has a player's rounds, but doesn't begin with 001"
+pub const stray_player = "this looks like a player's line, but doesn't begin with 001"
+pub const joined_player = "a player's line begins here, with no line break before it"
+
+// The reports that README.md uses.
+pub const submitted: Str = embed "../examples/submitted.trf"
+pub const corrected: Str = embed "../examples/corrected.trf"
+
+// No other line of `corrected` names this player, so no conflict would show that they were lost.
+pub const late_entry = player_line(8, "Late, Lee", "0000 - H  0000 - H  0000 - H", points: "1.5")
+
+// A sound round robin. Bell would have 4 points by 3-1-0, and Ames 3.
+pub const quad = player_line(1, "Ames", "0002 w =  0003 b =  0004 w =")
+  + player_line(2, "Bell", "0001 b =  0004 w 1  0003 b 0")
+  + player_line(3, "Cruz", "0004 w 1  0001 w =  0002 w 1")
+  + player_line(4, "Dunn", "0003 b 0  0002 b 0  0001 b =")
+
+// A sound Swiss with a bye and a forfeit. Frey entered in round 2.
 pub const harbour = """
   012 Harbour Open
   001    1      Ames, Ada                         2010                             3.0       0004 w 1  0002 b =  0003 w 1  0006 b =
