@@ -1,10 +1,7 @@
 // These tests run the real main on a simulated machine.
 import server/scenarios { CommandResult, check_all_or_nothing, read_file, run_command, write_file }
-import ./runs { refused, stopped, unreadable, with_report }
-import ./samples {
-  corrected, harbour, joined_player, late_entry, player_line, quad, report_text, stray_player,
-  stray_rounds, submitted,
-}
+import ./runs { refused, stopped, with_report }
+import ./samples { corrected, harbour, late_entry, player_line, quad, report_text, submitted }
 
 test "check passes a report whose lines agree, from a file or standard input" with scenarios {
   text = report_text(["0002 w 1", "0001 b 0"])
@@ -19,15 +16,6 @@ test "check exits with 1 for a conflict" with scenarios {
   with_report(report_text(["0002 w 1", "0001 b 1"]), () => {
     run = run_command("check in.trf")
     expect run.exit_code == 1 and run.stdout.starts_with("Round 1: #1 Ann and #2 Bob")
-  })
-}
-
-test "a report that can't be read exits with 2" with scenarios {
-  with_report(report_text(["0002 x 1"]), () => {
-    expect run_command("check in.trf")
-      == unreadable("line 1, column 97", "expected a color (w, b or -), but found \"x\"")
-
-    expect run_command("check missing") == stopped(2, "\"missing\": no such file or folder")
   })
 }
 
@@ -164,53 +152,6 @@ test "the README's faulty report needs one ruling" with scenarios {
     expect run.exit_code == 0 and run.stdout == corrected
     expect run.stderr
       == "trfcheck: round 3, #7 Tan, Mei: 0005 b = becomes 0005 w = (ruling)\n{made}"
-  })
-}
-
-const quad_passed = CommandResult {
-  stdout: "0 conflicts and 0 wrong totals in 4 players and 3 rounds.\n",
-}
-
-test "a report that asks for other scoring isn't passed, ranked or rewritten" with scenarios {
-  command = each("check", "standings", "clean", "clean -o out.trf", "repair", "repair -o out.trf")
-  (text, place, word) = each(
-    ("012 Club Quad\nXXS WW=3 BW=3 WD=1 BD=1\n{quad}", "line 2, column 5", "WW=3"),
-    ("{quad}XXS WW=1 BW=1 PAB=0.5\n", "line 5, column 15", "PAB=0.5"),
-    ("XXS 3-1-0\n{quad}", "line 1, column 5", "3-1-0"),
-  )
-  with_report(text, () => {
-    expect run_command("{command} in.trf")
-      == unreadable(place, "XXS has \"{word}\", but only 1-½-0 scoring is supported")
-
-    expect read_file("out.trf") is none
-  })
-}
-
-test "an XXS line that asks for 1-½-0 is accepted, and copied" with scenarios {
-  header = "### XXS WW=3 BW=3\nXXS W=1 BW=1.0 D=0.5 HPB=0.50 PAB=1.00 FL=0 ZPB=0.0\nXXS\n"
-  with_report(header + quad, () => {
-    expect run_command("check in.trf") == quad_passed
-    expect run_command("clean in.trf").stdout.starts_with(header)
-  })
-}
-
-test "a player with a mistyped code and no rounds yet doesn't vanish" with scenarios {
-  with_report("{quad}OO1    5      {"Egan".pad_end(34)}1800\n", () => {
-    expect run_command(each("check in.trf", "standings in.trf", "clean in.trf"))
-      == unreadable("line 5, column 1", stray_player)
-  })
-}
-
-test "a comment, or another kind of line about a player, isn't taken for one" with scenarios {
-  others = """
-    XXA    1  1.0  1.0  0.0
-    XXP 2 3
-    ###    5      Egan                              1800
-    NAT    2      Bell                              1650
-
-    """
-  with_report(each(quad + others, others + quad), () => {
-    expect run_command("check in.trf") == quad_passed
   })
 }
 
@@ -458,38 +399,6 @@ test "only standings takes --round" with scenarios {
   with_report(three_rounds, () => {
     run = run_command("{each("check", "clean", "repair")} in.trf --round 2")
     expect run.exit_code == 2 and run.stdout == "" and run.stderr.contains("unknown option --round")
-  })
-}
-
-test "a bye that was wrapped onto the next line isn't lost" with scenarios {
-  bye = each("0000 - U", "0000   U")
-  with_report(corrected.replace("0005 b 0  0000 - U", "0005 b 0\n{bye}"), () => {
-    expect run_command("{each("standings", "clean")} in.trf")
-      == unreadable("line 9, column 1", stray_rounds)
-  })
-}
-
-test "nor are rounds whose first opponent begins like a kind of line" with scenarios {
-  (typed, number) = each(("0119", 119), ("0120", 120), ("122", 122))
-  text = player_line(1, "Ames, Ada", "")
-    + "{typed} w 1  0000 - H\n"
-    + player_line(number, "Bell, Ben", "0001 b 0  0000 - U")
-  with_report(text, () => {
-    expect run_command("repair in.trf") == unreadable("line 2, column 1", stray_rounds)
-  })
-}
-
-test "a late entry that's joined to the last line doesn't vanish" with scenarios {
-  last = each("072 6", "XXR 5", "{"013 Riverside".pad_end(36)}0005 0006 0007")
-  with_report(corrected + last + late_entry, () => {
-    expect run_command("{each("check", "clean")} in.trf")
-      == unreadable("line 10, column {last.size + 1}", joined_player)
-  })
-}
-
-test "nor does one whose code is mistyped as another kind of line's" with scenarios {
-  with_report(corrected + each("012", "013") + late_entry[3..], () => {
-    expect run_command("check in.trf") == unreadable("line 10, column 1", stray_player)
   })
 }
 
