@@ -213,7 +213,7 @@ test "a sound line is kept anywhere, though it looks a little like rounds" (seed
   for other in lookalikes { expect_kept_anywhere(lines, other) }
 }
 
-test "so is a team, whatever its members" (seed: u64) {
+test "a team is kept anywhere, whatever its name and members" (seed: u64) {
   var rng = random.new(seed)
   lines = varied_lines(edit rng)
   for name in ["B", "W 1", "Rooks 2 B 1", "1860 Club Munich", "Agents 001", "U - H"] {
@@ -256,7 +256,7 @@ test "a player's line is listed, whatever other line it's joined to" (seed: u64)
   }
 }
 
-test "or if it's joined to another player's, however far that one goes" (seed: u64) {
+test "a player's line is listed if it's joined to another player's, of any length" (seed: u64) {
   var rng = random.new(seed)
   var lines = varied_lines(edit rng)
   first = lines.swap_remove(0).pad_end(120)
@@ -269,7 +269,7 @@ test "or if it's joined to another player's, however far that one goes" (seed: u
 const wrong_codes =
   "012 013 022 032 042 052 062 072 082 092 102 112 122 132 XXR XXC XXS 002 01 1 0012"
 
-test "or if any other code is typed for its own" (seed: u64) {
+test "a player's line is listed if any other code is typed for its own" (seed: u64) {
   var rng = random.new(seed)
   lines = varied_lines(edit rng)
   for late in late_lines(edit rng) {

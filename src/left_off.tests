@@ -24,7 +24,7 @@ test "a game or a forfeit win gets its other side" {
   expect other_side(["0002 {mine}", each("", "0000 -    0000 - H")]) == "0001 {theirs}"
 }
 
-test "no other entry says enough" {
+test "only a game with a color, or a forfeit win, says enough to fill in its other side" {
   mine = each("- 1", "- D", "w -", "- -", "w H", "w U", "w F", "w Z", "w  ")
   expect other_side(["0002 {mine}", ""]) is none
   expect other_side(["0009 w 1", ""]) is none
@@ -34,11 +34,11 @@ test "only a blank is filled" {
   expect other_side(["0002 w 1", each("0000 - Z", "0000 b", "0000 - 0", "0001")]) is none
 }
 
-test "a third line that names either player stops it" {
+test "a game isn't filled in if a third line names either player" {
   expect other_side(["0002 w 1", "", "{each("0001", "0002")} b 0"]) is none
 }
 
-test "so does a conflict of another round in which the blank's line names the player" {
+test "a game isn't filled in if the blank's line names the player in another round's conflict" {
   expect other_side(["0002 w 1  {each("", "0001 b 1", "0002 b 1")}", "          0001 w 1"]) is none
 
   // These are an agreed game, a conflict that's only on the player's line, and one with another.
@@ -47,7 +47,7 @@ test "so does a conflict of another round in which the blank's line names the pl
   expect other_side(["0002 w 1", "          0003 w 0", ""]) == "0001 b 0"
 }
 
-test "some other line has to have an entry in that round or a later one" {
+test "a game is only filled in if another line has an entry in that round or a later one" {
   game = each("0002 w 1", "0002 w 1  0000 - H")
   expect other_side([game, ""], last: each("", "0000 -")) is none
   expect other_side([game, ""], last: each("0000 - Z", "          0000 - H", "0009")) == "0001 b 0"

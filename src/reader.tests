@@ -24,7 +24,7 @@ test "every field of a player's line is read" {
   }
 }
 
-test "blank fields and rounds" {
+test "fields and rounds may be blank" {
   tournament = tournament_of(["          0000 - H  0000 -  ", "       U", "0001 w"])
   expect tournament.player(1).entries == [blank_entry, Entry { ..blank_entry, outcome: :half_bye }]
   expect tournament.player(2).entries == [Entry { ..blank_entry, outcome: :pairing_bye }]
@@ -32,7 +32,7 @@ test "blank fields and rounds" {
   expect tournament.player(1).stated_points is none
 }
 
-test "any line ending, with or without a byte order mark" {
+test "a report may have any line ending, with or without a byte order mark" {
   ending = each(LineEnding.all)
   text = report_text(["0002 w 1", "0001 b 0"])
   report = read_report(each("", "\u{feff}") + text.replace("\n", ending.text))
@@ -72,7 +72,7 @@ test "a line that has slipped by a column either way is refused" {
 }
 
 // Ten Cyrillic letters take ten bytes more than their columns, which is a whole round.
-test "so is a late entry's line that has slipped by a whole round" {
+test "a late entry's line that has slipped by a whole round is refused" {
   line = player_line(1, "Иванов, Иван", "          0000 - H", points: "0.5")
   expect messages_for(line.replace("Иван{" ".repeat(10)}", "Иван")).size == 1
 }
@@ -101,13 +101,13 @@ test "a player's line isn't overlooked behind the byte order mark of a file that
 // A single line may have no ending to keep.
 expect read_report(full_line).frame.line_ending == :lf
 
-test "nor is it overlooked behind other stray characters, or a mistyped code" {
+test "a player's line isn't overlooked behind stray characters, or a mistyped code" {
   start = each("\u{a0}001", "\u{200b}001", "\u{1a}001", "> 001", "OO1", "01", "002", "   ")
   bob = player_line(2, "Bob", "0000 - U").replace("001", start)
   expect messages_for("{full_line}\n{bob}").size == 1
 }
 
-test "nor behind a byte order mark in a Latin-1 file" {
+test "a player's line isn't overlooked behind a byte order mark in a Latin-1 file" {
   bob = player_line(2, "Bob", "0000 - U")
   expect read_report(concat([[0xe9], "\n{full_line}\n\u{feff}{bob}"])) fails Unreadable { .. }
 }

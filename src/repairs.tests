@@ -125,7 +125,7 @@ test "the suggestions are those of a search through every field" (slips: [(Sampl
 }
 
 // Three drawn slips seldom leave two players who disagree, and a third who names one of them.
-test "they're also the search's when a third line names either of two players" {
+test "the suggestions are the search's when a third line names either of two players" {
   first = "0002 {each("w 1", "w +", "- +")}"
   second = "0001 {each("b 0", "w 0", "b -", "- -")}"
   third = "{each("0001", "0002")} {each("b 0", "w 1", "b -", "- -")}"

@@ -62,7 +62,7 @@ test "a malformed ruling is quoted" {
   expect parsed(["2:3:H,{text}"]) fails malformed(text)
 }
 
-test "so is one that doesn't fit the report, or the rulings before it" {
+test "a ruling that doesn't fit the report, or the rulings before it, is quoted" {
   (text, reason) = each(
     ("0:1:H", "names a round that the report doesn't have"),
     ("3:1:H", "names a round that the report doesn't have"),

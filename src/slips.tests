@@ -26,16 +26,16 @@ test "byes before the first stray game stay, and later ones move with it" {
   )
 }
 
-test "only the opponents have to fit" {
+test "only the opponents have to fit for a line to move" {
   expect_first_line(["0002 b H  0003 - 1", second, third], "          0002 b H  0003 - 1")
 }
 
-test "one opponent isn't enough, even if they met twice" {
+test "one opponent isn't enough to move a line, even if they met twice" {
   expect_no_move(["0002 w 1  0000 - H", second, third])
   expect_no_move(["0002 w 1  0002 b 1", "{second}  0001 w 0", third.replace("0001", "0002")])
 }
 
-test "every opponent has to be another player, who names the line back" {
+test "a line only moves if every opponent is another player, who names it back" {
   expect_no_move(["0002 w 1  0003 b =  {each("0001", "0002", "0009")} w 1", second, third])
 }
 
@@ -69,7 +69,7 @@ test "a line that could move to two places stays" {
   expect_no_move(["          0002 w 1  0003 b =", twice[0], twice[1]])
 }
 
-test "a place that's taken isn't one of the two" {
+test "a line moves if one of the two places where it would fit is taken" {
   expect_first_line(
     ["0002 w 1  0003 b =            0002 b 1  0003 w =", twice[0], twice[1]],
     "0002 w 1  0003 b =  0002 b 1  0003 w =",

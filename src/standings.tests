@@ -90,7 +90,7 @@ test "direct encounter separates players only if all of them have met" {
 }
 
 // Bob has met Ann and Cy, but those two haven't met.
-test "it isn't enough for each tied player to have met one of the others" {
+test "for direct encounter, it isn't enough that each tied player has met one of the others" {
   lines: List<Str> = [
     "0002 w 1  0004 b 0",
     "0001 b 0  0003 w 1",
