@@ -20,6 +20,39 @@ test "check exits with 1 for a conflict" with scenarios {
   })
 }
 
+test "check lists the conflicts by round, then the wrong totals, and counts both" with scenarios {
+  text = """
+    012 Harbour Quad
+    001    1      Ames, Ada                         2010                             1.5       0003 w 1  0002 b =
+    001    2      Bell, Ben                         1950                             1.5       0004 b 1  0001 w =
+    001    3      Cole, Cy                          1880                             1.0       0001 b 0  0004 w 1
+    001    4      Dunn, Di                          1790                             0.0       0001 w 0  0003 b =
+
+    """
+  stdout = """
+    Round 1: #2 Bell, Ben names #4 Dunn, Di, who doesn't name them back
+    Round 1: #4 Dunn, Di names #1 Ames, Ada, who doesn't name them back
+      line 3  #2 Bell, Ben  0004 b 1
+      line 5  #4 Dunn, Di   0001 w 0
+      line 2  #1 Ames, Ada  0003 w 1
+      Repair: line 5, column 92: change the opponent of #4 to 0002
+
+    Round 2: #3 Cole, Cy and #4 Dunn, Di don't have compatible results
+      line 4  #3 Cole, Cy  0004 w 1
+      line 5  #4 Dunn, Di  0003 b =
+      Repair: line 5, column 109: change the result of #4 to 0 (fits the points column)
+          or: line 4, column 109: change the result of #3 to =
+
+    line 5, column 81: #4 Dunn, Di has 0.0 points, but the results add up to 0.5
+
+    2 conflicts and 1 wrong total in 4 players and 2 rounds.
+
+    """
+  with_report(text, () => {
+    expect run_command("check in.trf") == CommandResult { exit_code: 1, stdout }
+  })
+}
+
 test "a report with a conflict isn't ranked or rewritten" with scenarios {
   command = each("standings in.trf", "clean in.trf", "clean in.trf --out out.trf")
   with_report(report_text(["0002 w 1", "0001 b 1"]), () => {

@@ -68,6 +68,12 @@ test "a late entry that's joined to the last line doesn't vanish" with scenarios
   })
 }
 
+test "a player who's joined to another player's short line doesn't vanish" with scenarios {
+  with_report("001    1      Ames, Ada001    2      Bell, Ben\n", () => {
+    expect run_command("check in.trf") == unreadable("line 1, column 24", joined_player)
+  })
+}
+
 test "a late entry whose code is mistyped as another kind of line's doesn't vanish" with scenarios {
   with_report(corrected + each("012", "013") + late_entry[3..], () => {
     expect run_command("check in.trf") == unreadable("line 10, column 1", stray_player)

@@ -123,6 +123,29 @@ test "a last round that others played is filled in, and lookalike lines are kept
   })
 }
 
+test "a ruling's entry shows that a round was played, so a game in it is filled in" with scenarios {
+  text = """
+    001    1      Ames, Ada                         2010                             1.5       0002 w 1  0003 b =
+    001    2      Bell, Ben                         1950                             1.0       0001 b 0
+    001    3      Cole, Cy                          1880                             1.5       0000 - U
+
+    """
+  stdout = """
+    001    1      Ames, Ada                         2010                             1.5       0002 w 1  0003 b =
+    001    2      Bell, Ben                         1950                             1.0       0001 b 0  0000 - U
+    001    3      Cole, Cy                          1880                             1.5       0000 - U  0001 w =
+
+    """
+  with_report(text, () => {
+    run = run_command("repair in.trf --set 2:2:U")
+    expect run.exit_code == 0 and run.stdout == stdout
+    expect run.stderr.lines() == [
+      "trfcheck: round 2, #2 Bell, Ben: blank becomes 0000 - U (ruling)",
+      "trfcheck: round 2, #3 Cole, Cy: blank becomes 0001 w = (left off)",
+    ]
+  })
+}
+
 test "an entry that's typed twice doesn't become a game, without a ruling" with scenarios {
   stderr = """
     Round 4: #3 Müller, Jonas names #1 Hale, Ingrid, who doesn't name them back

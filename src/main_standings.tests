@@ -50,6 +50,55 @@ test "each system has its usual tiebreaks" with scenarios {
   })
 }
 
+test "all nine tiebreaks, in a Swiss with byes, a forfeit and a withdrawal" with scenarios {
+  text = """
+    001    1      Ames, Ada                         2010                             2.5       0004 w 1  0002 b =  0003 w 1  0006 b 0
+    001    2      Bell, Ben                         1950                             2.5       0005 b 1  0001 w =  0000 - H  0003 w =
+    001    3      Cole, Cy                          1880                             2.5       0006 w +  0005 w 1  0001 b 0  0002 b =
+    001    4      Dunn, Di                          1790                             0.5       0001 b 0  0006 w D
+    001    5      Egan, Ed                          1700                             1.0       0002 w 0  0003 b 0  0006 w 0  0000 - U
+    001    6      Frey, Flo                                                          2.5       0003 b -  0004 b D  0005 b 1  0001 w 1
+
+    """
+  stdout = """
+    Rank  No.  Name       Points   DE   BH  BH-C1  BH-M1    SB   PS  WIN  WON  BPG
+       1    1  Ames, Ada     2.5  0.0  9.0    7.5    5.0  5.25  7.5    2    2    2
+       2    3  Cole, Cy      2.5  0.0  8.5    7.5    5.0  4.75  7.5    2    1    2
+       3    2  Bell, Ben     2.5  0.0  8.5    6.0    3.5  4.75  7.0    1    1    1
+       4    6  Frey, Flo     2.5  0.0  7.5    5.0    2.5  4.25  4.5    2    2    2
+       5    5  Egan, Ed      1.0  0.0  8.5    7.5    5.0  1.00  1.0    1    0    1
+       6    4  Dunn, Di      0.5  0.0  6.0    5.5    3.0  1.25  1.5    0    0    1
+
+    """
+  with_report(text, () => {
+    expect run_command("standings in.trf -t DE,BH,BH-C1,BH-M1,SB,PS,WIN,WON,BPG")
+      == CommandResult { stdout }
+  })
+}
+
+test "a round robin with free rounds and a forfeit is ranked by its own tiebreaks" with scenarios {
+  text = """
+    001    1      Ames, Ada                         2010                             2.5       0000 - Z  0002 w 1  0003 b 0  0004 w +  0005 b =
+    001    2      Bell, Ben                         1950                             2.5       0005 w 1  0001 b 0  0000 - Z  0003 w 1  0004 b =
+    001    3      Cole, Cy                          1880                             1.5       0004 w =  0005 b 0  0001 w 1  0002 b 0  0000 - Z
+    001    4      Dunn, Di                          1790                             2.0       0003 b =  0000 - Z  0005 w 1  0001 b -  0002 w =
+    001    5      Egan, Ed                          1700                             1.5       0002 b 0  0003 w 1  0004 b 0  0000 - Z  0001 w =
+
+    """
+  stdout = """
+    Rank  No.  Name       Points   DE  WIN    SB
+       1    1  Ames, Ada     2.5  1.0    2  5.25
+       2    2  Bell, Ben     2.5  0.0    2  4.00
+       3    4  Dunn, Di      2.0  0.0    1  3.50
+       4    5  Egan, Ed      1.5  1.0    1  2.75
+       5    3  Cole, Cy      1.5  0.0    1  3.50
+
+    """
+  with_report(text, () => {
+    expect run_command("standings in.trf --system round-robin") == CommandResult { stdout }
+  })
+}
+
 test "--round leaves out the later games and byes" with scenarios {
   stdout = """
     Rank  No.  Name       Points  BH-C1   BH    SB
