@@ -3,16 +3,11 @@
 import random
 import ./entries { Entry, Number }
 import ./reader
-import ./samples { messages_for, names, player_line }
-import ./sheets { Cell, random_rows, rounds_text, worth }
+import ./samples { messages_for, player_line }
+import ./sheets { Cell, lines_of, random_rows, total_text }
 
 fn random_lines(edit rng: random.Rng) -> List<Text> {
-  rows = random_rows(edit rng)
-  numbers = List.filled_by(rows.size, index => index + 1)
-  List.filled_by(rows.size, index => {
-    points = rows[index].sum(cell => worth(cell.result)).to_fixed(1)
-    player_line(numbers[index], names[index], rounds_text(rows[index], numbers), points)
-  })
+  lines_of(random_rows(edit rng), has_points: true)
 }
 
 fn rounds_in(contents: [u8]) -> List<(Int, List<Entry>)> {
@@ -132,7 +127,7 @@ fn varied_lines(edit rng: random.Rng) -> List<Text> {
   List.filled_by(rows.size, index => {
     number = "{numbers[index]}".pad_start(4)
     details = all_details[rng.below(all_details.size)]
-    points = one_of(edit rng, ["", rows[index].sum(cell => worth(cell.result)).to_fixed(1)])
+    points = one_of(edit rng, ["", total_text(rows[index])])
     rank = one_of(edit rng, ["", "{numbers[rng.below(numbers.size)]}"])
     rounds = rows[index].map(cell => "  {spelled(edit rng, cell, numbers)}").join("")
     line = "001 {number} {details} {points.pad_start(4)} {rank.pad_start(4)}{rounds}"

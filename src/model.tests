@@ -4,7 +4,7 @@ import random
 import server/scenarios { run_command }
 import ./main as program
 import ./samples { names, player_line }
-import ./sheets { Cell, Rows, blank_cell, random_rows, rounds_text, worth }
+import ./sheets { Cell, Rows, blank_cell, lines_of, random_rows, rounds_text, worth }
 
 // `held` has just the rounds that have been paired, and leaves out the byes for later ones.
 type Sheet { rows: Rows, held: Rows, is_swiss: Bool }
@@ -114,12 +114,9 @@ test "a clean report is the model's" (seed: u64, is_swiss: Bool, removes: Bool) 
   var sheet = Sheet(rows, is_swiss)
   var kept = List.filled_by(rows.size, index => Int(index))
   var numbers = kept.map(index => 3 * index + 2)
-  input = kept.reversed()
-    .map(index => {
-      blank = if rng.below(3) == 0 { "0000 -  " } else { "        " }
-      player_line(numbers[index], names[index], rounds_text(rows[index], numbers, blank))
-    })
-    .join("")
+  spellings = [lines_of(rows, numbers, blank: "0000 -  "), lines_of(rows, numbers)]
+  input =
+    kept.reversed().map(index => spellings[if rng.below(3) == 0 { 0 } else { 1 }][index]).join("")
 
   if removes {
     kept.retain(player => came(sheet.rows[player]))
@@ -185,12 +182,7 @@ test "DE is the model's when it comes first, in a tie that has only partly met" 
   var sheet = Sheet(random_rows(edit rng), is_swiss)
   while not sheet.has_partly_met_tie() { sheet = Sheet(random_rows(edit rng), is_swiss) }
 
-  numbers = List.filled_by(sheet.rows.size, index => index + 1)
-  input = numbers
-    .map(number => {
-      player_line(number, names[number - 1], rounds_text(sheet.rows[number - 1], numbers))
-    })
-    .join("")
+  input = lines_of(sheet.rows).join("")
   keys = sheet.keys(["DE"])
 
   scenarios.run(program.main, autostart: false, () => {
@@ -215,10 +207,8 @@ test "a team keeps the same people, in board order" (seed: u64, is_first: Bool) 
   rows = random_rows(edit rng)
   var numbers = List.filled_by(rows.size, index => 1400 * index + 2)
   rng.shuffle(edit numbers)
+  players = lines_of(rows, numbers).join("")
   var boards = List.filled_by(rows.size, index => Int(index))
-  players = boards
-    .map(index => player_line(numbers[index], names[index], rounds_text(rows[index], numbers)))
-    .join("")
   rng.shuffle(edit boards)
   team = "{"013 Tårnet".pad_end(36)}{boards.map(index => numbers[index].zero_pad(4)).join(" ")}\n"
   expected = boards.filter(index => came(rows[index])).map(index => names[index])
@@ -238,13 +228,7 @@ test "a team keeps the same people, in board order" (seed: u64, is_first: Bool) 
 test "a damaged report is refused, or cleaned into one that passes" (seed: u64, byte: u8?)
     with scenarios {
   var rng = random.new(seed)
-  rows = random_rows(edit rng)
-  numbers = List.filled_by(rows.size, index => index + 1)
-  var input = copy "013 {"Team".pad_end(32)}   1\n".bytes
-  for index, cells in rows {
-    input.extend(player_line(index + 1, names[index], rounds_text(cells, numbers)))
-  }
-
+  var input = concat(["013 {"Team".pad_end(32)}   1\n", lines_of(random_rows(edit rng)).join("")])
   position = rng.below(input.size)
   if byte is some(typed) { input[position] = typed } else { _ = input.remove(position) }
 
@@ -284,11 +268,7 @@ test "the standings after each round are the model's for an event that ended the
   played = random_rows(edit rng)
   rows = with_pairings(edit rng, played, first: 1 + rng.below(played[0].size))
   numbers = List.filled_by(rows.size, index => 3 * index + 2)
-  var input = ""
-  for index, cells in rows {
-    points = cells.sum(cell => worth(cell.result)).to_fixed(1)
-    input.add(player_line(numbers[index], names[index], rounds_text(cells, numbers), points))
-  }
+  input = lines_of(rows, numbers, has_points: true).join("")
 
   var codes = "DE BH BH-C1 BH-M1 SB PS WIN WON BPG".words().list()
   rng.shuffle(edit codes)

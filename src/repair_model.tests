@@ -7,23 +7,18 @@ import ./correction
 import ./findings
 import ./main as program
 import ./reader
-import ./samples { names, player_line }
-import ./sheets { Cell, Rows, blank_cell, random_rows, rounds_text }
+import ./runs { numbers_in }
+import ./samples { names }
+import ./sheets { Cell, Rows, blank_cell, lines_of, random_rows, rounds_text }
 
 // A player is an index into `rows`, and their start number is one more. The last number is
 // nobody's.
 type Model { rows: Rows, ruled: List<(Int, Int)> = [], listed: Text = "" }
 
-const numbers = [1, 2, 3, 4, 5, 6, 7, 8, 9]
 const result_pairs = "10 01 == WL LW DD +- -+ --"
 
 // The lines are in reverse order.
-fn Model.text(self) -> Text {
-  List
-    .filled_by(@rows.size, at => player_line(at + 1, names[at], rounds_text(@rows[at], numbers)))
-    .reversed()
-    .join("")
-}
+fn Model.text(self) -> Text { lines_of(@rows).reversed().join("") }
 
 fn Model.check(self) -> Text { findings.check(reader.read_report(@text()).tournament).text }
 
@@ -51,7 +46,7 @@ fn Model.is_agreed(self, player: Int, round: Int) -> Bool {
 
 fn Model.set(edit self, player: Int, round: Int, cell: Cell, step: Str) {
   [was, now] = [@rows[player][round], cell].map(shown => {
-    if shown == blank_cell { "blank" } else { copy rounds_text([shown], numbers).trim_end() }
+    if shown == blank_cell { "blank" } else { copy rounds_text([shown]).trim_end() }
   }) else panic("there are two")
 
   if was == now { return }
@@ -138,10 +133,6 @@ fn Model.make(edit self, repair: Str, round: Int) -> Bool {
 
   @set(player, round, cell, "only repair")
   true
-}
-
-fn numbers_in(text: Str) -> List<Int> {
-  text.split_in(ascii_set(" #:")).filter_map(word => word.to_int())
 }
 
 fn Model.settle_first(edit self) -> Bool {

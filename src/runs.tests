@@ -15,3 +15,8 @@ pub fn stopped(exit_code: Int, message: Str) -> CommandResult {
 pub const refused = stopped(1, "the report has conflicts, which `trfcheck check` lists")
 
 pub fn unreadable(place: Str, message: Str) -> CommandResult { stopped(2, "{place}: {message}") }
+
+// Returns the numbers in a printed line, such as its round and its start numbers.
+pub fn numbers_in(text: Str) -> List<Int> {
+  text.split_in(ascii_set(" #:,")).filter_map(word => word.to_int())
+}

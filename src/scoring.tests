@@ -2,8 +2,7 @@
 import random
 import server/scenarios { run_command }
 import ./main as program
-import ./samples { names, player_line }
-import ./sheets { random_rows, rounds_text }
+import ./sheets { lines_of, random_rows }
 
 // The codes that 1-½-0 scoring gives 0, 1 and 2 half points.
 const codes_by_worth: List<Str> = ["L WL BL FL ZPB", "D WD BD HPB", "W WW BW FW FPB PAB"]
@@ -40,17 +39,9 @@ fn scoring_line(edit rng: random.Rng, changed: Str?) -> Text {
   "XXS {words.join(" ")}\n"
 }
 
-fn random_lines(edit rng: random.Rng) -> List<Text> {
-  rows = random_rows(edit rng)
-  numbers = List.filled_by(rows.size, index => index + 1)
-  List.filled_by(rows.size, index => {
-    player_line(numbers[index], names[index], rounds_text(rows[index], numbers))
-  })
-}
-
 test "no command accepts another value for any result" (seed: u64) with scenarios {
   var rng = random.new(seed)
-  players = random_lines(edit rng)
+  players = lines_of(random_rows(edit rng))
   scenarios.run(program.main, autostart: false, () => {
     for code in codes_by_worth.join(" ").words() {
       var lines = copy players
@@ -65,7 +56,7 @@ test "no command accepts another value for any result" (seed: u64) with scenario
 
 test "the usual values change no answer, however they're written" (seed: u64) with scenarios {
   var rng = random.new(seed)
-  players = random_lines(edit rng).join("")
+  players = lines_of(random_rows(edit rng)).join("")
   line = scoring_line(edit rng, changed: none)
   scenarios.run(program.main, autostart: false, () => {
     scenarios.write_file("without.trf", players)

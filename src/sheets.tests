@@ -1,6 +1,7 @@
-// Draws random tournaments whose lines agree. It calls none of the program's code.
+// Draws random tournaments whose lines agree, and writes them as reports. It calls none of the
+// program's code.
 import random
-import ./samples { names }
+import ./samples { names, player_line }
 
 // `opponent` is an index into the sheet.
 pub data Cell { opponent: Int?, color: Char, result: Char }
@@ -64,15 +65,34 @@ fn random_results(edit rng: random.Rng, has_white: Bool, has_black: Bool) -> Lis
   }
 }
 
+// The usual start numbers. There's one more than there can be players, which is nobody's.
+const in_order = [1, 2, 3, 4, 5, 6, 7, 8, 9]
+const spaces = "        "
+
 // `numbers` has each player's start number. A blank round is written as `blank`. With the usual
 // spaces, a line stops early if its last rounds are blank.
-pub fn rounds_text(cells: [Cell], numbers: [Int], blank: Str = "        ") -> Text {
+pub fn rounds_text(cells: [Cell], numbers: [Int] = in_order, blank: Str = spaces) -> Text {
   cells
     .map(cell => {
       number = if cell.opponent is some(index) { numbers[index] } else { 0 }
       if cell == blank_cell { "{blank}" } else { "{number.zero_pad(4)} {cell.color} {cell.result}" }
     })
     .join("  ")
+}
+
+pub fn total_text(cells: [Cell]) -> Text { cells.sum(cell => worth(cell.result)).to_fixed(1) }
+
+// Returns a line for each player, with its line ending.
+pub fn lines_of(
+  rows: Rows,
+  numbers: [Int] = in_order,
+  has_points: Bool = false,
+  blank: Str = spaces,
+) -> List<Text> {
+  List.filled_by(rows.size, index => {
+    points = if has_points { total_text(rows[index]) } else { "" }
+    player_line(numbers[index], names[index], rounds_text(rows[index], numbers, blank), points)
+  })
 }
 
 test "a few draws have every way to write a round that wasn't played" {

@@ -136,8 +136,7 @@ test "Bob's bye for a round that hasn't been paired doesn't cost Flo the lead" {
 
 // Each player's scores, by start number.
 fn scores_of(rows: Rows, codes: Str, system: System) -> Map<Number, List<Int>> {
-  numbers = List.filled_by(rows.size, index => index + 1)
-  lines = rows.map(cells => rounds_text(cells, numbers))
+  lines = rows.map(cells => rounds_text(cells))
   chosen = tiebreaks.parse_list(codes) else panic("the codes are tiebreaks")
   tiebreaks.score_all(tournament_of(lines.map(line => line[..])), Rules {
     system,

@@ -5,8 +5,9 @@ import server/scenarios { run_command }
 import ./agreement { find_conflicts }
 import ./main as program
 import ./reader
+import ./runs { numbers_in }
 import ./samples { names, player_line }
-import ./sheets { Cell, random_rows, rounds_text, worth }
+import ./sheets { Cell, random_rows, rounds_text, total_text, worth }
 
 // A report in an editor, where a column is a character.
 type Page { lines: List<List<Char>>, ending: Text }
@@ -38,10 +39,6 @@ fn Page.opponents(self, round: Int) -> Map<Int, Int> {
 // Returns 0 for a blank field.
 fn number_in(text: Str) -> Int { numbers_in(text).first() else 0 }
 
-fn numbers_in(text: Str) -> List<Int> {
-  text.split_in(ascii_set(" #:,")).filter_map(word => word.to_int())
-}
-
 fn points_of(results: Str) -> Text { results.char_list().sum(worth).to_fixed(1) }
 
 // The start numbers have gaps and aren't the line numbers, and some names have wide characters.
@@ -49,7 +46,7 @@ fn random_page(edit rng: random.Rng, slip_count: Int) -> Page {
   var rows = random_rows(edit rng)
   var numbers = List.filled_by(rows.size + 1, index => 7 * index + 2)  // The last is nobody's.
   rng.shuffle(edit numbers)
-  points = rows.map(cells => points_of(Text.from_chars(cells.map(cell => cell.result))))
+  points = rows.map(cells => total_text(cells))
   round = rng.below(rows[0].size)
   for _ in 0..slip_count {
     edit cell = rows[rng.below(numbers.size - 1)][round]
