@@ -1,97 +1,10 @@
-// Damages the layout of a random report, as an editor or a mail program might. The reader may
-// refuse it, but if it doesn't, everyone's rounds have to be what they were.
+// Damages the layout of a random report, as an editor or a mail program might. Either the reader
+// lists the damaged line, or everyone's rounds have to be what they were.
 import random
 import ./entries { Entry, Number }
 import ./reader
 import ./samples { messages_for, player_line }
 import ./sheets { Cell, lines_of, random_rows, total_text }
-
-fn random_lines(edit rng: random.Rng) -> List<Text> {
-  lines_of(random_rows(edit rng), has_points: true)
-}
-
-fn rounds_in(contents: [u8]) -> List<(Int, List<Entry>)> {
-  reader.read_report(contents).tournament.players
-    .map((number, player) => (Int(number), copy player.entries))
-    .filter(((_, rounds)) => not rounds.is_empty())
-}
-
-// Tries the damage on each line in turn, in a UTF-8 file and in one that isn't.
-fn expect_refused_or_unharmed(lines: [Text], damage: fn(Str) -> Text) {
-  expected = rounds_in(lines.join(""))
-  titles: List<List<u8>> = [copy "012 Open\n".bytes, concat(["012 Caf", [0xe9], "\n"])]
-  for index, line in lines {
-    damaged = lines[..index].join("") + damage(line) + lines[index + 1..].join("")
-    for title in titles {
-      found = rounds_in(concat([title, damaged])) catch _ { continue }
-      expect found == expected
-    }
-  }
-}
-
-const strays = " \t>*.-x7O\u{1a}\u{a0}\u{200b}\u{feff}"
-
-test "no round is lost to a slip at the start of a line" (seed: u64) {
-  var rng = random.new(seed)
-  lines = random_lines(edit rng)
-  for stray in strays.char_list() {
-    at = rng.below(3)
-    expect_refused_or_unharmed(lines, line => "{line[..at]}{stray}{line[at..]}")
-    expect_refused_or_unharmed(lines, line => "{line[..at]}{stray}{line[at + 1..]}")
-    expect_refused_or_unharmed(lines, line => "{line[..at]}{line[at + 1..]}")
-  }
-}
-
-test "no player is lost to a mistyped code, even one with no rounds yet" (
-  seed: u64,
-  number: Number,
-) {
-  var rng = random.new(seed)
-  var lines = random_lines(edit rng)
-  late_number = max(number, lines.size + 1)
-  name = each("Egan", "Иванов", "李", "{"É".pad_start(33)}")
-  line = player_line(late_number, name, "")
-  position = rng.below(lines.size + 1)
-  lines.insert(position, line)
-  expect reader.read_report(lines.join("")).tournament.players.has(late_number)
-
-  for at in 0..3 {
-    for typed in strays.char_list() {
-      lines[position] = "{line[..at]}{typed}{line[at + 1..]}"
-      text = lines.join("")
-
-      // A byte order mark that begins the file takes no column, so it moves the whole line.
-      if text.starts_with("\u{feff}") { continue }
-      messages = messages_for(text)
-      expect messages.size == 1 and messages[0].starts_with("line {position + 1}, column 1: ")
-    }
-  }
-}
-
-// Breaks a line at its last space within `width`.
-fn wrapped(line: Str, width: Int) -> Text {
-  if line.size <= width { return line }
-  (kept, _) = line[..width].cut_last(' ')
-  "{kept}\n{line[kept.size..].trim_start()}"
-}
-
-test "no round is lost when a line is wrapped" (seed: u64) {
-  var rng = random.new(seed)
-  lines = random_lines(edit rng)
-  for width in 70..140 by 3 {
-    expect_refused_or_unharmed(lines, line => wrapped(line, width))
-  }
-}
-
-// A name that's padded by bytes is short by one or two columns for each letter outside ASCII.
-test "no round is moved when a name is padded too short or too long" (seed: u64) {
-  var rng = random.new(seed)
-  lines = random_lines(edit rng)
-  for slip in 1..=28 {
-    expect_refused_or_unharmed(lines, line => "{line[..19]}{line[19 + slip..]}")
-    expect_refused_or_unharmed(lines, line => "{line[..19]}{" ".repeat(slip)}{line[19..]}")
-  }
-}
 
 // In one spelling or another, most of these begin as some kind of line does.
 const awkward_numbers = [1, 5, 12, 13, 62, 102, 112, 119, 120, 122, 132, 139, 627, 1001, 1220, 1329]
@@ -119,50 +32,118 @@ fn spelled(edit rng: random.Rng, cell: Cell, numbers: [Int]) -> Text {
   one_of(edit rng, [text, text.lower_ascii(), text.upper_ascii()])
 }
 
-// Unlike `random_lines`, these have no line endings.
-fn varied_lines(edit rng: random.Rng) -> List<Text> {
+// Some lines are tidy, and the rest are spelled in any way. They have no line endings.
+fn random_lines(edit rng: random.Rng, needs_points: Bool = false) -> List<Text> {
   rows = random_rows(edit rng)
   var numbers: List<Int> = copy awkward_numbers[..]
   rng.shuffle(edit numbers)
+  tidy = lines_of(rows, numbers, has_points: true)
   List.filled_by(rows.size, index => {
     number = "{numbers[index]}".pad_start(4)
     details = all_details[rng.below(all_details.size)]
-    points = one_of(edit rng, ["", total_text(rows[index])])
+    points = if needs_points or rng.below(2) == 0 { total_text(rows[index]) } else { "" }
     rank = one_of(edit rng, ["", "{numbers[rng.below(numbers.size)]}"])
     rounds = rows[index].map(cell => "  {spelled(edit rng, cell, numbers)}").join("")
     line = "001 {number} {details} {points.pad_start(4)} {rank.pad_start(4)}{rounds}"
-    copy line.trim_end()
+    copy one_of(edit rng, [tidy[index], line, line]).trim_end()
   })
 }
 
-test "wherever a line is broken, however it's spelled, it's listed or no round is lost" (
-  seed: u64,
-) {
-  var rng = random.new(seed)
-  var lines = varied_lines(edit rng)
+fn rounds_in(contents: [u8]) -> List<(Int, List<Entry>)> {
+  reader.read_report(contents).tournament.players
+    .map((number, player) => (Int(number), copy player.entries))
+    .filter(((_, rounds)) => not rounds.is_empty())
+}
+
+// `damage` returns the ways to damage a line. Each is tried on every line in turn, in a UTF-8 file
+// and in one that isn't, where a letter has to be a single byte.
+fn expect_listed_or_unharmed(lines: [Text], damage: fn(Str) -> List<Text>) {
+  expect_in_file("012 Open\n", lines, damage)
+  narrow =
+    lines.map(line => Text.from_chars(line.chars.map(c => if Int(c) < 128 { c } else { 'x' })))
+  expect_in_file(concat(["012 Caf", [0xe9], "\n"]), narrow, damage)
+}
+
+fn expect_in_file(title: [u8], lines: [Text], damage: fn(Str) -> List<Text>) {
   expected = rounds_in(lines.join("\n"))
-  at = rng.below(lines.size)
-  line = copy lines[at]
+  for at, line in lines {
+    for damaged in damage(line) {
+      contents = concat([title, (lines[..at] + [damaged] + lines[at + 1..]).join("\n")])
+      messages = messages_for(contents)
+      if messages.is_empty() {
+        expect rounds_in(contents) == expected
+      } else {
+        expect messages.all(
+          message => blames(message, first: at + 2, last: at + 2 + damaged.count("\n"))
+        )
+      }
+    }
+  }
+}
+
+// A start number that's cut short may be a later player's, whose message then names this line.
+fn blames(message: Str, first: Int, last: Int) -> Bool {
+  [first, last].any(number => message.starts_with("line {number},"))
+    or message.ends_with("is already used on line {first}")
+}
+
+const strays = " \t>*.-x7O\u{1a}\u{a0}\u{200b}\u{feff}"
+
+test "no round is lost to a slip at the start of a line" (seed: u64) {
+  var rng = random.new(seed)
+  lines = random_lines(edit rng)
+
+  // Outside UTF-8, a stray of several bytes can make the code longer than README.md's limit of four
+  // characters. Then only tidy rounds give the line away, and another player keeps the report from
+  // being empty if it has none.
+  tidy = (lines_of(random_rows(edit rng), has_points: true) + [player_line(9, "Ivy", "")]).map(
+    line => copy line.trim_end()
+  )
+  for stray in strays.char_list() {
+    at = rng.below(3)
+    expect_listed_or_unharmed(if stray.utf8_size() == 1 { lines } else { tidy }, line => [
+      "{line[..at]}{stray}{line[at..]}",
+      "{line[..at]}{stray}{line[at + 1..]}",
+      "{line[..at]}{line[at + 1..]}",
+    ])
+  }
+}
+
+// A name that's padded by bytes is short by one or two columns for each letter outside ASCII. A
+// line that slips by a whole round is only noticed by its points.
+test "no round is moved when a name is padded too short or too long" (seed: u64) {
+  var rng = random.new(seed)
+  lines = random_lines(edit rng, needs_points: true)
+  for slip in 1..=28 {
+    expect_listed_or_unharmed(lines, line => {
+      start = line.first_chars(19)
+      [
+        start + line[line.first_chars(19 + slip).size..],
+        start + " ".repeat(slip) + line[start.size..],
+      ]
+    })
+  }
+}
+
+// Breaks the line at every column, with and without the spaces that follow the break.
+fn wrappings(line: Str) -> List<Text> {
+  var wrapped = List<Text>()
   for width in 1..line.char_count() {
     head = line.first_chars(width)
     tail = line[head.size..]
     for piece in [tail, tail.trim_start()] {
       // This is how a team called B or W begins, and README.md gives it as a limit.
       if piece.starts_with("013 B") or piece.starts_with("013 W") { continue }
-      lines[at] = "{head}\n{piece}"
-      text = lines.join("\n")
-      messages = messages_for(text)
-      if messages.is_empty() {
-        expect rounds_in(text) == expected
-      } else {
-        // A start number that's cut short may be a later player's, whose message names this line.
-        expect messages.any(message => {
-          [1, 2].any(n => message.starts_with("line {at + n},"))
-            or message.ends_with("is already used on line {at + 1}")
-        })
-      }
+      wrapped.push_unique("{head}\n{piece}")
     }
   }
+
+  wrapped
+}
+
+test "no round is lost when a line is wrapped, at any column" (seed: u64) {
+  var rng = random.new(seed)
+  expect_listed_or_unharmed(random_lines(edit rng), wrappings)
 }
 
 fn expect_kept_anywhere(lines: [Text], other: Str) {
@@ -204,13 +185,13 @@ const lookalikes = [
 
 test "a sound line is kept anywhere, though it looks a little like rounds" (seed: u64) {
   var rng = random.new(seed)
-  lines = varied_lines(edit rng)
+  lines = random_lines(edit rng)
   for other in lookalikes { expect_kept_anywhere(lines, other) }
 }
 
 test "a team is kept anywhere, whatever its name and members" (seed: u64) {
   var rng = random.new(seed)
-  lines = varied_lines(edit rng)
+  lines = random_lines(edit rng)
   for name in ["B", "W 1", "Rooks 2 B 1", "1860 Club Munich", "Agents 001", "U - H"] {
     zeros = 4 * rng.below(2)
     members = List.filled_by(rng.below(1 + rng.below(16)), _ => {
@@ -242,7 +223,7 @@ fn expect_listed(lines: [Text], at: Int, damaged: Str) {
 
 test "a player's line is listed, whatever other line it's joined to" (seed: u64) {
   var rng = random.new(seed)
-  lines = varied_lines(edit rng)
+  lines = random_lines(edit rng)
   team = "013 Rooks".pad_end(36) + "0001 1001"
   for late in late_lines(edit rng) {
     for other in lookalikes.filter(line => not line.starts_with("###")) + [team] {
@@ -253,7 +234,7 @@ test "a player's line is listed, whatever other line it's joined to" (seed: u64)
 
 test "a player's line is listed if it's joined to another player's, of any length" (seed: u64) {
   var rng = random.new(seed)
-  var lines = varied_lines(edit rng)
+  var lines = random_lines(edit rng)
   first = lines.swap_remove(0).pad_end(120)
   late = late_lines(edit rng)[rng.below(2)]
   for width in 8..120 {
@@ -266,10 +247,36 @@ const wrong_codes =
 
 test "a player's line is listed if any other code is typed for its own" (seed: u64) {
   var rng = random.new(seed)
-  lines = varied_lines(edit rng)
+  lines = random_lines(edit rng)
   for late in late_lines(edit rng) {
     for code in wrong_codes.words() {
       expect_listed(lines, rng.below(lines.size + 1), code + late[3..])
+    }
+  }
+}
+
+test "no player is lost to a mistyped code, even one with no rounds yet" (
+  seed: u64,
+  number: Number,
+) {
+  var rng = random.new(seed)
+  var lines = lines_of(random_rows(edit rng), has_points: true)
+  late_number = max(number, lines.size + 1)
+  name = each("Egan", "Иванов", "李", "{"É".pad_start(33)}")
+  line = player_line(late_number, name, "")
+  position = rng.below(lines.size + 1)
+  lines.insert(position, line)
+  expect reader.read_report(lines.join("")).tournament.players.has(late_number)
+
+  for at in 0..3 {
+    for typed in strays.char_list() {
+      lines[position] = "{line[..at]}{typed}{line[at + 1..]}"
+      text = lines.join("")
+
+      // A byte order mark that begins the file takes no column, so it moves the whole line.
+      if text.starts_with("\u{feff}") { continue }
+      messages = messages_for(text)
+      expect messages.size == 1 and messages[0].starts_with("line {position + 1}, column 1: ")
     }
   }
 }

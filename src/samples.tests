@@ -22,8 +22,8 @@ pub fn tournament_of(lines: [Str]) -> Tournament {
 }
 
 // Returns why the report can't be read, or nothing if it can.
-pub fn messages_for(text: Str) -> List<Text> {
-  _ = reader.read_report(text) catch e { return e.messages }
+pub fn messages_for(contents: [u8]) -> List<Text> {
+  _ = reader.read_report(contents) catch e { return e.messages }
   []
 }
 
