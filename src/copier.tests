@@ -3,7 +3,7 @@ import ./samples { player_line, report_text, tournament_of }
 // Copies a report, giving its players these rounds.
 fn copied(contents: [u8], lines: [Str]) -> List<u8> {
   corrected = Agreed.of(tournament_of(lines)) else panic("the sample has no conflicts")
-  write_copy(contents, reader.read_report(contents), corrected)
+  write_copy(contents, reader.read_report(contents).tournament, corrected)
 }
 
 test "only the entries that changed are written again" {

@@ -249,7 +249,7 @@ fn repair(file: cli.File, repairing: Repairing) -> Status {
   }
 
   print_messages(findings.wrong_totals(agreed.tournament))
-  written = copier.write_copy(contents, report, agreed)
+  written = copier.write_copy(contents, report.tournament, agreed)
   if repairing.out is some(out) {
     save(out.path(), written, source: file.path(), title: "the corrected copy")
   } else {

@@ -2,7 +2,8 @@
 import unicode
 import ./entries { Color, Entry, HalfPoints, Number, Outcome, blank_entry }
 import ./layout { Field, Span }
-import ./report { Encoding, Frame, LineEnding, OtherLine, Report, team_code }
+import ./report { Frame, OtherLine, Report, team_code }
+import ./text_file { TextFile }
 import ./tournament { Player, Tournament }
 
 // One message for each line that can't be read.
@@ -10,20 +11,24 @@ pub data Unreadable { messages: List<Text> }
 
 type BadField { column: Int, message: Text }
 
-const byte_order_mark = "\u{feff}"
 const scoring_code = "XXS"
 
 pub fn read_report(contents: [u8]) -> Report {
-  (encoding, text) = decode(contents.strip_prefix(byte_order_mark) else contents)
+  file = TextFile(contents)
   var report = Report {
-    frame: Frame { encoding, line_ending: line_ending_of(text), header: [], footer: [] },
+    frame: Frame {
+      encoding: file.encoding,
+      line_ending: file.line_ending(),
+      header: [],
+      footer: [],
+    },
     tournament: Tournament { players: Map() },
   }
 
-  lines = text.replace("\r\n", "\n").replace("\r", "\n").lines()
+  lines = file.all_lines()
   numbers = player_numbers(lines)
   var messages = List<Text>()
-  for index, line in lines {
+  for index, line in take lines {
     line_number = index + 1
     add_line(edit report, line, line_number, numbers) catch bad {
       messages.push("line {line_number}, column {bad.column}: {bad.message}")
@@ -38,23 +43,10 @@ pub fn read_report(contents: [u8]) -> Report {
   report
 }
 
-fn decode(contents: [u8]) -> (Encoding, Text) {
-  if contents.utf8() is some(text) { (:utf8, text) } else { (:latin1, Text.from_latin1(contents)) }
-}
-
-fn line_ending_of(text: Str) -> LineEnding {
-  if text.contains("\r\n") {
-    :crlf
-  } else if text.contains("\r") and not text.contains("\n") {
-    :cr
-  } else {
-    :lf
-  }
-}
-
 // Includes the number of a player whose line has a mistake in some other field.
-fn player_numbers(lines: [Str]) -> Set<Number> {
-  Set.of(lines.filter(line => line.starts_with(layout.player_code)).filter_map(line => {
+fn player_numbers(lines: [Text]) -> Set<Number> {
+  Set.of(lines.filter_map(line => {
+    if not line.starts_with(layout.player_code) { return none }
     start_number_in(line.first_chars(layout.number_span.last).char_list())
   }))
 }
@@ -63,15 +55,15 @@ fn start_number_in(line: [Char]) -> Number? {
   read_number(line, layout.number_span, "a start number") catch _ { none }
 }
 
-fn add_line(edit report: Report, line: Str, line_number: Int, numbers: Set<Number>) {
+fn add_line(edit report: Report, take line: Text, line_number: Int, numbers: Set<Number>) {
   edit players = report.tournament.players
   if not line.starts_with(layout.player_code) {
     other = OtherLine { line_number, text: line }
-    if other.code() == scoring_code { refuse_other_scoring(line) }
-    if other.kind() is :unknown { refuse_damaged_player(line, numbers) }
+    if other.code() == scoring_code { refuse_other_scoring(other.text) }
+    if other.kind() is :unknown { refuse_damaged_player(other.text, numbers) }
     if not other.is_comment() {
-      refuse_hidden_player(line, numbers)
-      if not players.is_empty() and is_wrapped_end(line, numbers) { fail stray_rounds() }
+      refuse_hidden_player(other.text, numbers)
+      if not players.is_empty() and is_wrapped_end(other.text, numbers) { fail stray_rounds() }
     }
 
     edit others = if players.is_empty() { report.frame.header } else { report.frame.footer }

@@ -1,4 +1,5 @@
 import ./samples { messages_for, player_line, report_text, tournament_of }
+import ./text_file { LineEnding }
 
 const full_line = "001   12 wWGM Hale, Ingrid                      2311 NOR     1503014 1990/11/30  1.5    3  0007 w 1     9 B d"
 

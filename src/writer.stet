@@ -3,7 +3,7 @@ import ./agreement { agrees }
 import ./entries { Entry, Number, blank_entry, points_text }
 import ./layout { Span }
 import ./reader
-import ./report { Encoding, Frame, OtherLine }
+import ./report { Frame, OtherLine }
 import ./standings { Placing, Standings }
 import ./tournament { Player, Tournament }
 
@@ -65,7 +65,7 @@ fn lay_out(frame: Frame, standings: Standings) -> List<u8> {
   for line in standings.text().lines() { lines.push("{standings_prefix}{line}") }
 
   ending = frame.line_ending.text
-  encode(lines.join(ending) + ending, frame.encoding)
+  frame.encoding.encode(lines.join(ending) + ending)
 }
 
 // Leaves out the standings of an earlier run.
@@ -100,12 +100,4 @@ fn align_right(text: Str, span: Span) -> Text { text.pad_start(span.width()) }
 pub fn entry_text(entry: Entry) -> Text {
   text = entry.text()
   if entry == blank_entry { " ".repeat(text.size) } else { text }
-}
-
-pub fn encode(text: Str, encoding: Encoding) -> List<u8> {
-  match encoding {
-    :utf8 => copy text.bytes
-    // Only the standings can have a character outside Latin-1: the mark for an unprintable one.
-    :latin1 => text.char_list().map(char => u8.of(Int(char)) else '?')
-  }
 }
