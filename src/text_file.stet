@@ -4,6 +4,14 @@
 // single-byte encoding are written back unchanged.
 pub type Encoding = utf8 | latin1
 
+fn Encoding.decode(self, line: [u8]) -> Text {
+  match self {
+    // Nothing is lost, since the whole file is UTF-8 and a line never ends inside a character.
+    :utf8 => line.utf8_lossy()
+    :latin1 => Text.from_latin1(line)
+  }
+}
+
 pub fn Encoding.encode(self, text: Str) -> List<u8> {
   match self {
     :utf8 => copy text.bytes
@@ -63,16 +71,10 @@ fn ending_at_start(bytes: [u8]) -> LineEnding? {
 
 // Lines count from 1, as an editor shows them. The text has no line ending.
 pub fn TextFile.line(self, line_number: Int) -> Text {
-  bytes = @lines[line_number - 1].bytes
-  match @encoding {
-    :utf8 => bytes.utf8() else panic("the file is UTF-8")
-    :latin1 => Text.from_latin1(bytes)
-  }
+  @encoding.decode(@lines[line_number - 1].bytes)
 }
 
-pub fn TextFile.all_lines(self) -> List<Text> {
-  List.filled_by(@lines.size, index => @line(index + 1))
-}
+pub fn TextFile.all_lines(self) -> List<Text> { @lines.map(line => @encoding.decode(line.bytes)) }
 
 // Returns the file with new text on some lines, by their numbers, and every other byte as it was.
 pub fn TextFile.with_lines(self, changed: Map<Int, Text>) -> List<u8> {
