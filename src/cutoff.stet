@@ -1,6 +1,6 @@
 // Cuts a report off after a round, for the standings as they were then.
 import ./agreement { Agreed, agrees, agrees_at }
-import ./entries { Color, Entry, Number, blank_entry, total_points }
+import ./entries { Color, Entry, Number, total_points, without_end_blanks }
 import ./tournament { Player, Tournament }
 
 // The rule, as the claims state it: each entry agrees, or is one side of a later round's pairing.
@@ -93,14 +93,12 @@ fn cut_lines(tournament: Tournament, round_count: Size) -> Tournament {
   Tournament { players }
 }
 
-// The points column is about the whole line, so it goes too. As when a line is read, it's left with
-// no blanks at its end.
+// The points column is about the whole line, so it goes too.
 fn cut_line(player: Player, round_count: Size) -> Player {
   claim is_cut_line(player, round_count, result)
   claim result.points() == total_points(player.entries.first_items(round_count))
 
-  var entries = copy player.entries.first_items(round_count)
-  while entries.last() == blank_entry { _ = entries.pop() }
+  entries = without_end_blanks(player.entries.first_items(round_count))
   Player { ..player, stated_points: none, entries }
 }
 

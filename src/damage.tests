@@ -1,7 +1,7 @@
 // Damages the layout of a random report, as an editor or a mail program might. Either the reader
 // lists the damaged line, or everyone's rounds have to be what they were.
 import random
-import ./entries { Entry, Number }
+import ./entries { Entries, Number }
 import ./reader
 import ./samples { messages_for, player_line }
 import ./sheets { Cell, lines_of, random_rows, total_text }
@@ -49,7 +49,7 @@ fn random_lines(edit rng: random.Rng, needs_points: Bool = false) -> List<Text> 
   })
 }
 
-fn rounds_in(contents: [u8]) -> List<(Int, List<Entry>)> {
+fn rounds_in(contents: [u8]) -> List<(Int, Entries)> {
   reader.read_report(contents).tournament.players
     .map((number, player) => (Int(number), copy player.entries))
     .filter(((_, rounds)) => not rounds.is_empty())

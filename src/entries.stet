@@ -40,6 +40,15 @@ pub data Entry { opponent: Number?, color: Color, outcome: Outcome }
 // What a line says about a round that it leaves blank, or doesn't reach.
 pub const blank_entry = Entry { opponent: none, color: :neither, outcome: :blank }
 
+// A line's entries, up to the last that isn't blank. So their number is how far the line reaches,
+// and a round that's blank on every line doesn't count as one of the report's.
+pub type Entries = List<Entry> where it.last() != blank_entry
+
+pub fn without_end_blanks(take entries: List<Entry>) -> Entries {
+  while entries.last() == blank_entry { _ = entries.pop() }
+  entries
+}
+
 pub fn Entry.is_played(self) -> Bool {
   // Byes and forfeits aren't played games.
   claim result == (@outcome is :win | :draw | :loss | :unrated_win | :unrated_draw | :unrated_loss)

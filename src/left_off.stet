@@ -59,8 +59,7 @@ pub fn longest_lines_first(tournament: Tournament) -> List<Number> {
 }
 
 fn reaches(tournament: Tournament, number: Number, round: Size) -> Bool {
-  entries = tournament.player(number).entries[..]
-  entries.find_last_where(entry => entry != blank_entry) is some(last) and last >= round
+  round < tournament.player(number).entries.size
 }
 
 pub fn names_in_a_conflict(tournament: Tournament, number: Number, named: Number) -> Bool {

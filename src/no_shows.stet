@@ -117,7 +117,7 @@ spec fn is_same_player(was: Player, numbers: NewNumbers, now: Player) -> Bool {
 }
 
 fn renumbered(tournament: Tournament, numbers: NewNumbers) -> Tournament {
-  proved require is_compact(numbers)
+  proved require agrees(tournament), is_compact(numbers)
   claim is_renumbered(tournament, numbers, result)
   claim result.players.size == numbers.size
 
@@ -130,6 +130,11 @@ fn renumbered(tournament: Tournament, numbers: NewNumbers) -> Tournament {
 }
 
 fn renumbered_player(player: Player, numbers: NewNumbers) -> Player {
+  // So an entry that loses its opponent can't leave a blank at the end of the line.
+  proved require if player.entries.last() is some(last) {
+    last.opponent is none or last.outcome != :blank
+  }
+
   claim is_same_player(player, numbers, result)
 
   Player { ..player, entries: player.entries.map(entry => renumbered_entry(entry, numbers)) }

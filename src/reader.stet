@@ -1,6 +1,6 @@
 // Reads a report. It checks each line's layout, but not whether the lines agree.
 import unicode
-import ./entries { Color, Entry, HalfPoints, Number, Outcome, blank_entry }
+import ./entries { Color, Entry, HalfPoints, Number, Outcome, without_end_blanks }
 import ./layout { Field, Span }
 import ./report { Frame, OtherLine, Report, team_code }
 import ./text_file { TextFile }
@@ -297,16 +297,13 @@ fn read_fields(line: [Char], line_number: Int) -> Player {
   entries.reserve(round_count)
   for round in 0..round_count { entries.push(read_entry(line, round)) }
 
-  // A round that's blank on every line hasn't happened yet, so it mustn't add to the round count.
-  while entries.last() == blank_entry { _ = entries.pop() }
-
   Player {
     line_number,
     name: layout.name_span.of(line).trim(),
     details: layout.details_span.of(line),
     is_rated: rating is not none,
     stated_points,
-    entries,
+    entries: without_end_blanks(entries),
   }
 }
 

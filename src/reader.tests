@@ -1,3 +1,4 @@
+import ./entries { blank_entry }
 import ./samples { messages_for, player_line, report_text, tournament_of }
 import ./text_file { LineEnding }
 

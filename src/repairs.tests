@@ -1,5 +1,4 @@
 import ./agreement { find_conflicts }
-import ./entries { blank_entry }
 import ./samples { tournament_of }
 
 // The repairs for the first conflict, which is in round 1.
@@ -44,8 +43,7 @@ test "two wrong fields have no single repair" {
 fn with_repair(tournament: Tournament, repair: Repair) -> Tournament {
   var after = copy tournament
   edit player = after.players.get(repair.number) else panic("the number is a player's")
-  player.entries.grow_to(repair.round + 1, blank_entry)
-  player.entries[repair.round] = repair.change.applied_to(player.entries[repair.round])
+  player.set_entry(repair.round, repair.change.applied_to(player.entry(repair.round)))
   after
 }
 

@@ -1,5 +1,7 @@
 // The players of a tournament, and what their lines say, whether or not those agree.
-import ./entries { Entry, HalfPoints, Number, blank_entry, total_points }
+import ./entries {
+  Entries, Entry, HalfPoints, Number, blank_entry, total_points, without_end_blanks,
+}
 
 pub data Player {
   line_number: Int,
@@ -9,8 +11,7 @@ pub data Player {
   is_rated: Bool,
   // What the points column says, unless it's blank.
   stated_points: HalfPoints?,
-  // One for each round, as far as the line goes.
-  entries: List<Entry>,
+  entries: Entries,
 }
 
 // Rounds count from 0, until they're shown.
@@ -18,15 +19,15 @@ pub fn Player.entry(self, round: Size) -> Entry {
   if round < @entries.size { @entries[round] } else { blank_entry }
 }
 
-// As when a line is read, it's left with no blanks at its end.
 pub fn Player.set_entry(edit self, round: Size, entry: Entry) {
   claim every other: Size {
     @entry(other) == if other == round { entry } else { (old self).entry(other) }
   }
 
-  @entries.grow_to(round + 1, blank_entry)
-  @entries[round] = entry
-  while @entries.last() == blank_entry { _ = @entries.pop() }
+  var entries: List<Entry> = replace(edit @entries, [])
+  entries.grow_to(round + 1, blank_entry)
+  entries[round] = entry
+  @entries = without_end_blanks(entries)
 }
 
 pub fn Player.points(self) -> HalfPoints {
