@@ -14,6 +14,12 @@ pub table Color | symbol: Char {
   neither       | '-'
 }
 
+// The letter may be in either case.
+pub fn Color.from_symbol(symbol: Char) -> Color? {
+  wanted = symbol.lower_ascii()
+  Color.all.first_where(color => color.symbol == wanted)
+}
+
 // A round is `undecided` if its result is blank.
 pub type Kind = game | forfeit | bye | undecided
 
@@ -33,6 +39,12 @@ pub table Outcome | symbol: Char | kind: Kind | half_points: RoundScore {
   half_bye        | 'H'          | :bye       | 1
   zero_bye        | 'Z'          | :bye       | 0
   blank           | ' '          | :undecided | 0
+}
+
+// The letter may be in either case.
+pub fn Outcome.from_symbol(symbol: Char) -> Outcome? {
+  wanted = symbol.upper_ascii()
+  Outcome.all.first_where(outcome => outcome.symbol == wanted)
 }
 
 pub data Entry { opponent: Number?, color: Color, outcome: Outcome }

@@ -268,14 +268,14 @@ fn is_opponent(word: Str, numbers: Set<Number>) -> Bool {
   word.size == Field.opponent.width and numbers.has(number)
 }
 
-fn is_symbol(word: Str) -> Bool { word.size == 1 and (is_color(word) or is_outcome(word)) }
+fn is_symbol(word: Str) -> Bool { is_color(word) or is_outcome(word) }
 
 fn is_color(word: Str) -> Bool {
-  Color.all.any(color => word.equals_no_case_ascii("{color.symbol}"))
+  word.size == 1 and Color.from_symbol(Char(word[0])) is not none
 }
 
 fn is_outcome(word: Str) -> Bool {
-  Outcome.all.any(outcome => word.equals_no_case_ascii("{outcome.symbol}"))
+  word.size == 1 and Outcome.from_symbol(Char(word[0])) is not none
 }
 
 fn read_player(line: [Char], line_number: Int) -> (Number, Player) {
@@ -366,15 +366,13 @@ fn parse_points(text: Str) -> HalfPoints? {
 }
 
 fn read_color(line: [Char], span: Span) -> Color {
-  symbol = layout.char_at(line, span.first).lower_ascii()
+  symbol = layout.char_at(line, span.first)
   if symbol == ' ' { return :neither }
-  Color.all.first_where(color => color.symbol == symbol)
-    else fail unexpected(line, span, "a color (w, b or -)")
+  Color.from_symbol(symbol) else fail unexpected(line, span, "a color (w, b or -)")
 }
 
 fn read_outcome(line: [Char], span: Span) -> Outcome {
-  symbol = layout.char_at(line, span.first).upper_ascii()
-  Outcome.all.first_where(outcome => outcome.symbol == symbol)
+  Outcome.from_symbol(layout.char_at(line, span.first))
     else fail unexpected(line, span, "a result (1, =, 0, W, D, L, +, -, F, U, H or Z)")
 }
 

@@ -30,7 +30,11 @@ fn add_ruling(edit rulings: Rulings, text: Str, tournament: Tournament, round_co
 
   round = Int(counted) - 1
   numbers = players.split('-').map(digits => read_player(digits, text, tournament))
-  outcomes = results.split('/').map(symbol => read_outcome(symbol) else fail malformed(text))
+  outcomes = results.split('/').map(word => {
+    [symbol] = word.char_list() else fail malformed(text)
+    Outcome.from_symbol(symbol) else fail malformed(text)
+  })
+
   for at, entry in entries_for(numbers, outcomes) else fail malformed(text) {
     if rulings.put((numbers[at], round), entry) is not none {
       fail BadRuling { text, reason: "gives #{numbers[at]} a second entry in round {counted}" }
@@ -42,10 +46,6 @@ fn read_player(digits: Str, text: Str, tournament: Tournament) -> Number {
   value = digits.parse_digits(10) else fail malformed(text)
   if Number.of(value) is some(number) and tournament.players.has(number) { return number }
   fail BadRuling { text, reason: "names a player that the report doesn't have" }
-}
-
-fn read_outcome(symbol: Str) -> Outcome? {
-  Outcome.all.first_where(outcome => symbol.equals_no_case_ascii("{outcome.symbol}"))
 }
 
 // Returns an entry for each player, unless the results aren't ones that they could have.
