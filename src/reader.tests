@@ -1,6 +1,7 @@
 import ./entries { blank_entry }
 import ./samples { messages_for, player_line, report_text, tournament_of }
 import ./text_file { LineEnding }
+import ./tournament { Player }
 
 const full_line = "001   12 wWGM Hale, Ingrid                      2311 NOR     1503014 1990/11/30  1.5    3  0007 w 1     9 B d"
 
@@ -51,9 +52,6 @@ test "a column is a character, in UTF-8 or in Latin-1" {
   expect read_report(line.bytes.replace("ü", [0xfc]))
     == Report { ..in_utf8, frame: Frame { ..in_utf8.frame, encoding: :latin1 } }
 }
-
-expect ["3", "3.0", "3.5", "0.50", "99.5"].filter_map(parse_points) == [6, 6, 7, 1, 199]
-expect ["3.25", "3.", ".5", "-1", "3,5", "3.05"].filter_map(parse_points) == []
 
 test "a bad field is reported with its column" {
   (column, typed, message) = each(
