@@ -1,16 +1,15 @@
 // Reads a report. It checks each line's layout, but not whether the lines agree.
 import unicode
 import ./entries { Color, Entry, Number, Outcome }
-import ./fields { BadField, entries_in, parse_points, read_player, start_number_in }
+import ./fields { BadField, entries_in, read_player, start_number_in }
 import ./layout { Field }
 import ./report { Frame, OtherLine, Report, team_code }
+import ./scoring { refuse_other_scoring, scoring_code }
 import ./text_file { TextFile }
 import ./tournament { Tournament }
 
 // One message for each line that can't be read.
 pub data Unreadable { messages: List<Text> }
-
-const scoring_code = "XXS"
 
 pub fn read_report(contents: [u8]) -> Report {
   file = TextFile(contents)
@@ -84,41 +83,6 @@ fn add_line(edit report: Report, take line: Text, line_number: Int, numbers: Set
   }
 
   players[number] = player
-}
-
-// A scoring line says what results are worth, as in "XXS WW=1 PAB=0.5". It may only repeat the
-// values that the standings use.
-fn refuse_other_scoring(line: Str) {
-  var rest = line.trim_prefix(scoring_code).trim_start()
-  while rest.words().first() is some(word) {
-    if not is_usual_scoring(word) {
-      fail BadField {
-        column: line.char_count() - rest.char_count() + 1,
-        message: "{scoring_code} has \"{word}\", but only 1-½-0 scoring is supported",
-      }
-    }
-
-    rest = rest[word.size..].trim_start()
-  }
-}
-
-fn is_usual_scoring(word: Str) -> Bool {
-  (code, some(value)) = word.cut('=') else return false
-  outcome_named(code) is some(outcome) and parse_points(value) == outcome.half_points
-}
-
-// Where a code has a color, it comes first.
-table outcome_named(code: Str) -> Outcome? {
-  "W" or "WW" or "BW" => :win
-  "D" or "WD" or "BD" => :draw
-  "L" or "WL" or "BL" => :loss
-  "FW"                => :forfeit_win
-  "FL"                => :forfeit_loss
-  "FPB"               => :full_bye
-  "PAB"               => :pairing_bye
-  "HPB"               => :half_bye
-  "ZPB"               => :zero_bye
-  else                => none
 }
 
 // Taking a player's line, or a piece of one, for some other kind would leave it out of the
