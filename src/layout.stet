@@ -1,6 +1,8 @@
-// Where each field is on a player's line. Columns count from 1, as an editor shows them.
+// Where each field is on a player's line, and on a team's. Columns count from 1, as an editor shows
+// them.
 
 pub const player_code = "001"
+pub const team_code = "013"
 
 pub data Span { first: Int, last: Int } where 1 <= first <= last
 
@@ -57,6 +59,10 @@ pub fn round_gap_columns(round: Size) -> [Int; 4] {
 pub fn rounds_within(columns: Size) -> Size {
   max(columns - rank_span.last, 0).ceil_div(round_width)
 }
+
+// A team's members follow its name, each as a start number and a space: 37-40, 42-45 and so on.
+pub const team_name_span = Span { first: 5, last: 36 }
+pub const member_width = 4
 
 expect Field.all.map(field => field.span(0).first) == [92, 97, 99]
 expect Field.opponent.span(1) == Span { first: 102, last: 105 }

@@ -1,14 +1,11 @@
 // Carries a renumbering through to the lines of a report that aren't players'.
 import ./entries { Number }
+import ./layout { member_width, team_code, team_name_span }
 import ./no_shows { NewNumbers }
-import ./report { OtherLine, team_code }
+import ./report { OtherLine }
 import ./tournament { Tournament }
 
 pub data CantRenumber { line_number: Int, reason: Text }
-
-// A team's code and name take this many columns, and its members' start numbers follow.
-const team_heading_width = 36
-const member_width = 4
 
 // `before` is the tournament with its old numbers.
 pub fn renumber(lines: [OtherLine], before: Tournament, numbers: NewNumbers) -> List<OtherLine> {
@@ -22,9 +19,9 @@ pub fn renumber(lines: [OtherLine], before: Tournament, numbers: NewNumbers) -> 
 }
 
 fn renumber_team(line: OtherLine, before: Tournament, numbers: NewNumbers) -> Text {
-  heading = line.text.first_chars(team_heading_width)
+  heading = line.text.first_chars(team_name_span.last)
   listed = line.text[heading.size..]
-  if may_hide_a_member(heading, listed) or may_overrun(heading, listed) {
+  if not can_tell_name_from_members(heading, listed) {
     fail refusal(
       line,
       "the team's name runs into its members, who belong in columns 37-40, 42-45 and so on",
@@ -45,25 +42,31 @@ fn renumber_team(line: OtherLine, before: Tournament, numbers: NewNumbers) -> Te
   (heading + members.join(" ")).trim_end()
 }
 
-// A name may end in a number, as in "Rooks 2", but so does one that's padded too short to keep the
-// members out of its columns. Then the next member isn't in their own columns, or else the line has
-// slipped by a whole place, which leaves a digit in column 35.
-fn may_hide_a_member(heading: Str, listed: Str) -> Bool {
+// `heading` is the line up to the end of the name's columns, and `listed` is the rest.
+fn can_tell_name_from_members(heading: Str, listed: Str) -> Bool {
   name = heading.trim_end()
-  if name == team_code or not name[name.size - 1].is_digit() { return false }
-  first = listed.words().first() else return true
-  name.char_count() >= team_heading_width - 1
-    or not listed.starts_with(first.pad_start(member_width))
+  ends_in_digit = name != team_code and name[name.size - 1].is_digit()
+  reaches_column_35 = name.char_count() >= team_name_span.last - 1
+  match (ends_in_digit, reaches_column_35) {
+    (false, false) => true
+    // The name may go on past its columns, and end in a number.
+    (false, true) => are_all_in_columns(listed)
+    // It may be "Rooks 2", or be padded so short that it takes in a member and shifts the next.
+    (true, false) => is_first_in_columns(listed)
+    // The members may have slipped by a whole place, so that the rest are still in columns.
+    (true, true) => false
+  }
 }
 
-// A name that reaches column 35 may go on past its columns, and end in a number. So what follows it
-// is only taken for members if they're all in their own columns.
-fn may_overrun(heading: Str, listed: Str) -> Bool {
-  heading.trim_end().char_count() >= team_heading_width - 1
-    and not listed.bytes.chunks(member_width + 1).all(place => {
-      place.trim().is_empty()
-        or (place.trim_end().size == member_width and place.words().count() == 1)
-    })
+fn is_first_in_columns(listed: Str) -> Bool {
+  listed.words().first() is some(first) and listed.starts_with(first.pad_start(member_width))
+}
+
+fn are_all_in_columns(listed: Str) -> Bool {
+  listed.bytes.chunks(member_width + 1).all(place => {
+    place.trim().is_empty()
+      or (place.trim_end().size == member_width and place.words().count() == 1)
+  })
 }
 
 fn refusal(line: OtherLine, reason: Str) -> CantRenumber {

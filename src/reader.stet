@@ -2,8 +2,8 @@
 import unicode
 import ./entries { Color, Entry, Number, Outcome }
 import ./fields { BadField, entries_in, read_player, start_number_in }
-import ./layout { Field }
-import ./report { Frame, OtherLine, Report, team_code }
+import ./layout { Field, team_code }
+import ./report { Frame, OtherLine, Report }
 import ./scoring { refuse_other_scoring, scoring_code }
 import ./text_file { TextFile }
 import ./tournament { Tournament }

@@ -1,4 +1,5 @@
 // A whole report: its players, and everything else that's needed to write it again.
+import ./layout
 import ./text_file { Encoding, LineEnding }
 import ./tournament { Tournament }
 
@@ -14,14 +15,12 @@ pub fn OtherLine.is_comment(self) -> Bool { @code() == "###" }
 // pairing programs' settings for rounds, colors and scoring.
 const codes_without_numbers = "012 022 032 042 052 062 072 082 092 102 112 122 132 ### XXR XXC XXS"
 
-pub const team_code = "013"
-
 pub type LineKind = without_numbers | team | unknown
 
 pub fn OtherLine.kind(self) -> LineKind {
   if @text.is_blank() or codes_without_numbers.words().has(@code()) {
     :without_numbers
-  } else if @code() == team_code {
+  } else if @code() == layout.team_code {
     :team
   } else {
     :unknown

@@ -56,20 +56,20 @@ fn has_same_players(written: Tournament, ranked: Tournament) -> Bool {
 
 fn lay_out(frame: Frame, standings: Standings) -> List<u8> {
   tournament = standings.tournament
-  var lines = other_lines(frame.header, tournament)
+  var lines = brought_up_to_date(frame.header, tournament)
   for placing in standings.placings.sorted_by(placing => placing.row.number) {
     lines.push(player_line(tournament.player(placing.row.number), placing))
   }
 
-  lines.append(other_lines(frame.footer, tournament))
+  lines.append(brought_up_to_date(frame.footer, tournament))
   for line in standings.text().lines() { lines.push("{standings_prefix}{line}") }
 
   ending = frame.line_ending.text
   frame.encoding.encode(lines.join(ending) + ending)
 }
 
-// Leaves out the standings of an earlier run.
-fn other_lines(lines: [OtherLine], tournament: Tournament) -> List<Text> {
+// Recounts the players, and leaves out the standings of an earlier run.
+fn brought_up_to_date(lines: [OtherLine], tournament: Tournament) -> List<Text> {
   lines.filter(line => not line.text.starts_with(standings_prefix)).map(line => match line.code() {
     "062" => "062 {tournament.players.size}"
     "072" => "072 {tournament.players.count((_, player) => player.is_rated)}"
