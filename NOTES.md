@@ -29,14 +29,10 @@
   and written back with the same bytes. Lines may end in LF, CR LF or CR.
 - Letters in a color or a result may be in either case.
 - A line ends at its last entry that isn't blank, and is blank in the later rounds.
-- Every line that makes the report unreadable is listed. Besides those in README.md, these do:
-  - a player's line with text between its fields, a malformed field or a repeated start number. So a
-    UTF-8 file that was padded by bytes is refused. But a line that has slipped by exactly a whole
-    round is only noticed by its points, written as in `2.0`.
-  - a line of an unknown kind that has rounds in it, or only spaces and stray marks before its
-    `001`, or that has a new start number in columns 5-8 and a letter of any script in 15-47.
-  - below the first player, a line of nothing but colors, results, zeros and start numbers of four
-    digits, even if it would only have added blank rounds.
+- Text between fields, a malformed field or a repeated start number makes the report unreadable, as
+  a damaged line does, and every such line is listed. So a UTF-8 file that was padded by bytes is
+  refused. But a line that has slipped by exactly a whole round is only noticed by its points,
+  written as in `2.0`.
 - An XXS line is one whose first three characters are `XXS`, so one that's indented or in small
   letters isn't read for scoring. Like the points column, a value has at most four characters.
 

@@ -123,24 +123,45 @@ player.** A ruling overrides it.
 
 ## Damaged lines
 A player's line that's wrapped, joined to another line or mistyped in its code makes the report
-unreadable, with the line listed, or else keeps its player and all of its rounds. These are the
-exceptions, where it can't be told from a sound line.
+unreadable, with the line listed, or else keeps its player and all of its rounds. This section gives
+the tests that find such a line, and the exceptions, where it can't be told from a sound one.
 
-- A line that begins with `###` is a comment, whatever it holds or is joined to it.
-- **Wrapped.** The end of the line can be missed if:
-  - it has no round with a `w`, a `b` or a result other than `1` and `0`, as in `122 - 1`. If it has
-    no rounds at all, the player stays, without the rest of their number, details or points.
-  - each such round names somebody who isn't in the report.
-  - its only such round is written `013 B` or `013 W` at its very start, as a team of that name is.
-  - it has a second mistake, so that it no longer fits the columns of a player's line.
-  - it begins with `001`, and reads as a player's line with a name in column 15.
-- **Joined or mistyped.** The line is known by its start or by its rounds, and can be missed if it
-  has neither, or if more than four characters were typed for its code.
-  - Its start needs a number that no other player has, a sex that's `m`, `w`, `f` or blank, and a
-    name that begins in column 15 and has a letter. Its title has to be blank, or `GM`, `IM`, `FM`,
-    `CM`, `g`, `m`, `f` or `c`, with or without a `W` in front. Letters may be in either case.
-  - Its rounds need to fit their columns, and include one that wouldn't be missed if it were wrapped.
-    They don't help if it's joined to another player's line, and may then be read as that player's.
+A line that begins with `###` is a comment, whatever it holds or is joined to it, and isn't tested.
+So that's the way to leave a player's line out.
+
+The known kinds of line are TRF16's (`001`, `013`, and `012` to `132` in steps of ten), `XXR`, `XXC`
+and `XXS`. Titles and teams are free text, so only a line of an unknown kind is refused for one of
+these looser signs:
+- **Stray marks.** It has `001` and a space, with no letter or digit before them.
+- **A loose round.** It has a number, a color and a result as three words in a row, in any columns,
+  or it has nothing but colors and results.
+- **A new player.** Columns 5-8 hold a start number that no player's line has, and columns 15-47
+  hold a letter of any script.
+
+A line of any kind is refused for one of these:
+- **Joined.** A later `001` in it begins a player's line that's known by its start or by its rounds.
+  Rounds don't help if it's joined to another player's line, and may then be read as that player's.
+- **Mistyped.** It doesn't begin with `001`, but is known by its start or by its rounds once up to
+  four characters are taken for its code. If more than four were typed, it can be missed.
+- **Wrapped.** It's below the first player, and is known by its rounds once it's indented to fit
+  their columns. Or it's there and has nothing but colors, results, zeros and players' start numbers
+  of four digits, even if it would only have added blank rounds. A line that begins with `001` gets
+  this test wherever it is, but only up to column 89, and only if column 15 is blank.
+
+A line that's joined or mistyped can be missed if it's known in neither of these two ways:
+- **Its start** needs a number that no other player has, a sex that's `m`, `w`, `f` or blank, and a
+  name that begins in column 15 and has a letter. Its title has to be blank, or `GM`, `IM`, `FM`,
+  `CM`, `g`, `m`, `f` or `c`, with or without a `W` in front. Letters may be in either case.
+- **Its rounds** need to fit their columns, and include one that wouldn't be missed if it were
+  wrapped.
+
+The end of a wrapped line can be missed if:
+- it has no round with a `w`, a `b` or a result other than `1` and `0`, as in `122 - 1`. If it has
+  no rounds at all, the player stays, without the rest of their number, details or points.
+- each such round names somebody who isn't in the report.
+- its only such round is written `013 B` or `013 W` at its very start, as a team of that name is.
+- it has a second mistake, so that it no longer fits the columns of a player's line.
+- it begins with `001`, and reads as a player's line with a name in column 15.
 
 In turn, a sound line is refused if it's laid out just like a damaged one. The title
 `012 2027 W GM Norm` reads as a player's start, and below the first player, `012 B 1` can read as a

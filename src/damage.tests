@@ -1,7 +1,7 @@
 // Damages the layout of a random report, as an editor or a mail program might. Either the reader
 // lists the damaged line, or everyone's rounds have to be what they were.
 import random
-import ./entries { Entries, Number }
+import ./entries { Entries }
 import ./reader
 import ./samples { messages_for, player_line }
 import ./sheets { Cell, lines_of, random_rows, total_text }

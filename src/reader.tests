@@ -1,5 +1,5 @@
-import ./entries { blank_entry }
-import ./samples { messages_for, player_line, report_text, tournament_of }
+import ./entries { Entry, blank_entry }
+import ./samples { messages_for, player_line, report_text, stray_player, tournament_of }
 import ./text_file { LineEnding }
 import ./tournament { Player }
 
@@ -177,15 +177,14 @@ test "a line is only taken for a player's if it has both a new start number and 
 
 test "a mistyped code is listed in order, and a line about an unreadable player isn't" {
   expect messages_for("NAT   12      Hale\nOO1 0005      Egan\n{overtyped(97, "x")}") == [
-    "line 2, column 1: this looks like a player's line, but doesn't begin with 001",
+    "line 2, column 1: {stray_player}",
     "line 3, column 97: expected a color (w, b or -), but found \"x\"",
   ]
 }
 
 test "a player with no rounds isn't taken for a team, or lost when the first line's code is cut" {
   (line, listed) = each(("013    5      Egan", 1), ("00\n1    5 wWGM Egan", 2))
-  expect messages_for("{line}\n{full_line}")
-    == ["line {listed}, column 1: this looks like a player's line, but doesn't begin with 001"]
+  expect messages_for("{line}\n{full_line}") == ["line {listed}, column 1: {stray_player}"]
 }
 
 test "a result isn't lost with a blank round that's written as zeros" {
