@@ -56,7 +56,7 @@ data Ranking {
   system: System = :swiss,  // how the players were paired
   tiebreaks: Text?,  // in order, with commas: DE, BH, BH-C1, BH-M1, SB, PS, WIN, WON, BPG, or none
   // rank as after round N, whatever is paired or entered for later ones
-  round: cli.AnyText? = none,
+  round: cli.AnyText?,
 }
 
 data Cleaning {
@@ -110,7 +110,9 @@ fn run(command: Command) -> Status {
 
   match command {
     :check(file) => check(load(file.path()))
-    :standings(file, ranking) => print_standings(file, ranking.rules(), ranking.round?.text())
+    :standings(file, ranking) => {
+      print_standings(file, parse_rules(ranking.system, ranking.tiebreaks), ranking.round?.text())
+    }
     :clean(file, cleaning) => clean(file, cleaning)
     :repair(file, repairing) => repair(file, repairing)
   }
@@ -158,12 +160,8 @@ fn print_standings(file: cli.FileOrDash, rules: Rules, round: Text?) -> Status {
   }
 
   report = load(file.path())
-  agreed = if round is some(text) {
-    accept_first_rounds(report.tournament, parse_round(text, report.tournament))
-  } else {
-    accept(report.tournament)
-  }
-
+  last_round = if round is some(text) { parse_round(text, report.tournament) } else { none }
+  agreed = accept(report.tournament, last_round)
   print(standings.rank(agreed, rules).text())
   :ok
 }
@@ -189,7 +187,7 @@ fn clean(file: cli.File, cleaning: Cleaning) -> Status {
     last writer.write_report returned written and contents == written
   }
 
-  rules = Ranking { system: cleaning.system, tiebreaks: cleaning.tiebreaks }.rules()
+  rules = parse_rules(cleaning.system, cleaning.tiebreaks)
   report = load(file.path())
   var frame = report.frame, agreed = accept(report.tournament)
   if cleaning.remove_no_shows { agreed = remove_no_shows(edit frame, agreed) }
@@ -203,12 +201,7 @@ fn clean(file: cli.File, cleaning: Cleaning) -> Status {
     })
   }
 
-  if cleaning.out is some(out) {
-    save(out.path(), contents, source: file.path(), title: "the clean report")
-  } else {
-    print(contents)
-  }
-
+  deliver(cleaning.out, contents, source: file.path(), title: "the clean report")
   :ok
 }
 
@@ -250,12 +243,7 @@ fn repair(file: cli.File, repairing: Repairing) -> Status {
 
   print_messages(findings.wrong_totals(agreed.tournament))
   written = copier.write_copy(contents, report.tournament, agreed)
-  if repairing.out is some(out) {
-    save(out.path(), written, source: file.path(), title: "the corrected copy")
-  } else {
-    print(written)
-  }
-
+  deliver(repairing.out, written, source: file.path(), title: "the corrected copy")
   :ok
 }
 
@@ -287,14 +275,14 @@ fn remove_no_shows(edit frame: Frame, agreed: Agreed) -> Agreed {
   removal.agreed
 }
 
-fn Ranking.rules(self) -> Rules {
-  list = @tiebreaks else return Rules { system: @system, tiebreaks: tiebreaks.usual_for(@system) }
+fn parse_rules(system: System, typed: Text?) -> Rules {
+  list = typed else return Rules { system, tiebreaks: tiebreaks.usual_for(system) }
   chosen = tiebreaks.parse_list(list) else {
     codes = Tiebreak.all.map(tiebreak => tiebreak.code).join(", ")
     fail stop(:bad_input, "--tiebreaks takes a list of {codes}, or none")
   }
 
-  Rules { system: @system, tiebreaks: chosen }
+  Rules { system, tiebreaks: chosen }
 }
 
 fn parse_round(text: Str, tournament: Tournament) -> Size {
@@ -304,19 +292,19 @@ fn parse_round(text: Str, tournament: Tournament) -> Size {
   fail stop(:bad_input, "--round \"{text}\" isn't a round of the report, which has {rounds}")
 }
 
-const has_conflicts = "the report has conflicts, which `trfcheck check` lists"
+// A conflict stops the run, unless it's a pairing after `last_round`. A wrong total is only pointed
+// out, since points are worked out again. It's always compared with the whole line.
+fn accept(take tournament: Tournament, last_round: Size? = none) -> Agreed {
+  wrong_totals = findings.wrong_totals(tournament)
+  accepted = if last_round is some(count) {
+    cutoff.first_rounds(tournament, count)
+  } else {
+    Agreed.of(tournament)
+  }
 
-// A conflict stops the run. A wrong total is only pointed out, since points are worked out again.
-fn accept(take tournament: Tournament) -> Agreed {
-  agreed = Agreed.of(tournament) else fail stop(:faulty, has_conflicts)
-  print_messages(findings.wrong_totals(agreed.tournament))
-  agreed
-}
-
-// A later round's pairing doesn't stop the run. Totals are still compared with the whole line.
-fn accept_first_rounds(tournament: Tournament, round_count: Size) -> Agreed {
-  agreed = cutoff.first_rounds(tournament, round_count) else fail stop(:faulty, has_conflicts)
-  print_messages(findings.wrong_totals(tournament))
+  agreed =
+    accepted else fail stop(:faulty, "the report has conflicts, which `trfcheck check` lists")
+  print_messages(wrong_totals)
   agreed
 }
 
@@ -329,6 +317,10 @@ fn read_input(path: Path?) -> List<u8> {
 
 fn parse(contents: [u8]) -> Report {
   reader.read_report(contents) catch e { fail Stop { status: :bad_input, messages: e.messages } }
+}
+
+fn deliver(out: cli.File?, contents: [u8], source: Path, title: Str) {
+  if out is some(file) { save(file.path(), contents, source, title) } else { print(contents) }
 }
 
 fn save(path: Path, contents: [u8], source: Path, title: Str) {
