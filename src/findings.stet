@@ -17,7 +17,6 @@ pub spec fn totals_add_up(tournament: Tournament) -> Bool {
 }
 
 pub fn check(tournament: Tournament) -> Findings {
-  claim if result.is_clean { agreement.agrees(tournament) }
   claim result.is_clean == (agreement.agrees(tournament) and totals_add_up(tournament))
 
   conflicts = agreement.find_conflicts(tournament)
