@@ -31,8 +31,7 @@
 - A line ends at its last entry that isn't blank, and is blank in the later rounds.
 - Text between fields, a malformed field or a repeated start number makes the report unreadable, as
   a damaged line does, and every such line is listed. So a UTF-8 file that was padded by bytes is
-  refused. But a line that has slipped by exactly a whole round is only noticed by its points,
-  written as in `2.0`.
+  refused, with the exception that README.md gives for a line whose columns have slipped.
 - An XXS line is one whose first three characters are `XXS`, so one that's indented or in small
   letters isn't read for scoring. Like the points column, a value has at most four characters.
 

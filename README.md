@@ -1,18 +1,28 @@
 # trfcheck
 
-Checks a chess tournament report in FIDE's fixed-column layout (TRF16). It finds the games that two
-players' lines disagree about, suggests single-field repairs, and recomputes the standings. It can
-also write a corrected copy, and a clean report without the players who never came.
+trfcheck is a command for the director of a chess tournament, who has to submit a report in FIDE's
+fixed-column layout (TRF16). Each game is written on both players' lines, and hand corrections often
+leave the two disagreeing. trfcheck finds those conflicts and helps you to settle them. It then
+writes a clean report with the standings, and can leave out the players who never came.
 
-## Running it
-`stet build` writes the program to tmp/main.
+It's proved that every conflict in the rounds that were read is found, that points add up exactly,
+and that renumbering never changes who met whom. Reading the report, which changes `repair` makes
+and most of the tiebreaks are only tested. The last three sections give the details.
 
-    tmp/main check examples/submitted.trf
-    tmp/main repair examples/submitted.trf --set 3:7-5:=/=
-    tmp/main standings examples/corrected.trf --tiebreaks DE,BH,SB
-    tmp/main clean examples/corrected.trf --remove-no-shows --out tmp/clean.trf
+## From a faulty report to a clean one
+Run `stet build` in this folder, which writes the program to tmp/main. Then these commands work as
+shown.
 
-`check` lists each conflict, and each points column that doesn't add up. The first example includes:
+**1. Check the report.** `check` lists each conflict, with the changes to one field that would
+settle it.
+
+    $ tmp/main check examples/submitted.trf
+    Round 1: #2 Okafor, Chidi names #6 Novak, Eva, who doesn't name them back
+    Round 1: #6 Novak, Eva names #3 Müller, Jonas, who doesn't name them back
+      line 4  #2 Okafor, Chidi  0006 b 1
+      line 8  #6 Novak, Eva     0003 w 0
+      line 5  #3 Müller, Jonas  0004 w +
+      Repair: line 8, column 92: change the opponent of #6 to 0002
 
     Round 3: #5 Silva, Rui and #7 Tan, Mei don't have opposite colors
       line 7  #5 Silva, Rui  0007 b =
@@ -20,12 +30,50 @@ also write a corrected copy, and a clean report without the players who never ca
       Repair: line 7, column 117: change the color of #5 to w
           or: line 9, column 117: change the color of #7 to w
 
-Only you know which is true, so give `repair` a ruling, as below. `standings` and `clean` refuse a
-report that still has a conflict, except for the pairings that `--round` allows. `clean` fills in
-the points and rank columns, and adds the standings with their tiebreak scores as `###` comment
-lines. It takes every line that begins with `### | ` for its own earlier standings, and replaces it,
-so begin your own comments in another way. Without `--out`, `clean` and `repair` print the report.
-`check` and `standings` read standard input if the file is `-`.
+    2 conflicts and 0 wrong totals in 7 players and 3 rounds.
+
+**2. Write a corrected copy.** `repair` can settle round 1 by itself, but only you can know who had
+white in round 3. The scoresheet says that #7 had white against #5, and drew, so give that as a
+*ruling*.
+
+    $ tmp/main repair examples/submitted.trf --set 3:7-5:=/= --out tmp/repaired.trf
+    trfcheck: round 3, #7 Tan, Mei: 0005 b = becomes 0005 w = (ruling)
+    trfcheck: round 1, #6 Novak, Eva: 0003 w 0 becomes 0002 w 0 (only repair)
+
+If conflicts remain, `repair` lists them and writes no copy. Run it again on the same report, with
+rulings for those and all of your earlier ones.
+
+**3. Clean the copy.** `clean` fills in the points and ranks, and adds the standings. Here it also
+removes a player who never came, and renumbers the rest.
+
+    $ tmp/main clean tmp/repaired.trf --remove-no-shows --out tmp/clean.trf
+    trfcheck: removing #4 Brandt, Pia, who never came
+
+The report to submit is now in tmp/clean.trf, and `standings` shows its final table.
+
+    $ tmp/main standings tmp/clean.trf
+    Rank  No.  Name           Points  BH-C1   BH    SB
+       1    1  Hale, Ingrid      2.5    4.0  5.5  4.50
+       2    3  Müller, Jonas     2.0    4.5  6.0  3.50
+       3    2  Okafor, Chidi     2.0    3.5  5.5  3.25
+       4    4  Silva, Rui        1.5    4.0  5.0  1.75
+       5    6  Tan, Mei          1.5    3.5  5.0  2.25
+       6    5  Novak, Eva        1.0    3.5  4.5  1.00
+
+## The commands
+- `check REPORT` lists each conflict, and each points column that doesn't add up.
+- `repair REPORT [--set LIST] [--out FILE]` writes a corrected copy. It lists each change on
+  standard error, followed by any conflicts that remain.
+- `clean REPORT [--remove-no-shows] [--out FILE]` writes the report again, with its points and rank
+  columns filled in, and the standings with their tiebreak scores as `###` comment lines. It takes
+  every line that begins with `### | ` for its own earlier standings, and replaces it, so begin your
+  own comments in another way.
+- `standings REPORT [--round N]` prints the points, ranks and tiebreak scores.
+
+`standings` and `clean` also take `--tiebreaks` and `--system`, as "Tiebreaks" describes. They
+refuse a report that still has a conflict, except for the pairings that `--round` allows. Without
+`--out`, `clean` and `repair` print the report. `check` and `standings` read standard input if the
+file is `-`.
 
 The exit code is 0 if all is well, 1 if the report needs correcting, 2 for a wrong command line or
 a report that can't be read, and 3 if the output couldn't be written.
@@ -36,40 +84,7 @@ But a single `>` empties the file before the program starts, standard error isn'
 neither is a report that's read from `-`. `--help` runs no command, so its text goes wherever it's
 sent.
 
-## Standings between rounds
-`standings REPORT --round N` prints the points and tiebreaks of an event that ended with round N. No
-later result or bye counts, and every player is listed, even one who joined later.
-
-    $ tmp/main standings examples/corrected.trf --round 2
-    Rank  No.  Name           Points  BH-C1   BH    SB
-       1    3  Müller, Jonas     2.0    2.0  3.0  3.00
-       2    1  Hale, Ingrid      1.5    1.5  2.5  1.75
-    …
-
-- The report may have pairings for later rounds, even where other games already have results. A
-  *pairing* is two lines that name each other in a round, with opposite colors and no results yet.
-  In round N or earlier, it's a conflict. Any other conflict stops the standings, even one after
-  round N, such as a result that's on one line only.
-- A points column is still compared with all of its line's results.
-- N is from 1 to the number of rounds that `check` counts. The other commands don't take `--round`.
-
-## From a faulty report to a clean one
-`repair REPORT [--set LIST] [--out FILE]` writes a corrected copy, and never changes the report. It
-lists each change on standard error. If conflicts remain, they follow, and no copy is written.
-
-    $ tmp/main repair examples/submitted.trf --out tmp/repaired.trf
-    trfcheck: round 1, #6 Novak, Eva: 0003 w 0 becomes 0002 w 0 (only repair)
-    Round 3: #5 Silva, Rui and #7 Tan, Mei don't have opposite colors
-    …
-
-The scoresheet says that #7 had white, and drew. Run it again on the same report, with that ruling
-and any earlier ones. Then clean the copy.
-
-    $ tmp/main repair examples/submitted.trf --set 3:7-5:=/= --out tmp/repaired.trf
-    trfcheck: round 3, #7 Tan, Mei: 0005 b = becomes 0005 w = (ruling)
-    trfcheck: round 1, #6 Novak, Eva: 0003 w 0 becomes 0002 w 0 (only repair)
-    $ tmp/main clean tmp/repaired.trf --out tmp/clean.trf
-
+## How `repair` settles conflicts
 The copy is the report byte for byte, except that an entry that changed is written as `clean` writes
 it, and its line loses any trailing spaces. Points and ranks stay as written, so wrong totals are
 pointed out, and left for `clean`.
@@ -104,6 +119,27 @@ to, until there's none.
 
 **An entry that's typed on the wrong player's line can lead `repair` to give the game to that
 player.** A ruling overrides it.
+
+## Standings between rounds
+`standings REPORT --round N` prints the points and tiebreaks of an event that ended with round N. No
+later result or bye counts, and every player is listed, even one who joined later.
+
+    $ tmp/main standings examples/corrected.trf --round 2
+    Rank  No.  Name           Points  BH-C1   BH    SB
+       1    3  Müller, Jonas     2.0    2.0  3.0  3.00
+       2    1  Hale, Ingrid      1.5    1.5  2.5  1.75
+       3    2  Okafor, Chidi     1.5    1.5  1.5  0.75
+       4    7  Tan, Mei          1.0    2.0  3.0  1.00
+       5    5  Silva, Rui        1.0    1.5  1.5  0.00
+       6    6  Novak, Eva        0.0    1.5  2.5  0.00
+       7    4  Brandt, Pia       0.0    0.0  0.0  0.00
+
+- The report may have pairings for later rounds, even where other games already have results. A
+  *pairing* is two lines that name each other in a round, with opposite colors and no results yet.
+  In round N or earlier, or without `--round`, it's a conflict. Any other conflict stops the
+  standings, even one after round N, such as a result that's on one line only.
+- A points column is still compared with all of its line's results.
+- N is from 1 to the number of rounds that `check` counts. The other commands don't take `--round`.
 
 ## A player's line
 | Columns | Field |
@@ -250,8 +286,8 @@ printed tables and messages, and the exit codes, are only tested too.
   changed only by `--round`, `--remove-no-shows` or the corrections.
 - **Your report.** `--out` is the only file that's written, and only after the system has said that
   it isn't the report. If the report was given by name, a command only prints after the system has
-  said that standard output isn't that report, or isn't a regular file. "Running it" lists what this
-  doesn't cover, such as standard error.
+  said that standard output isn't that report, or isn't a regular file. "The commands" lists what
+  this doesn't cover, such as standard error.
 
 ## What's checked on every run
 Before `clean` writes anything, it reads its own output back. It stops with exit code 1 unless that
@@ -263,31 +299,40 @@ and doesn't cover the rank column, the standings or the other lines.
 and writes nothing, which no report is known to cause. This check can't be skipped either.
 
 ## What's only tested
-- Reading the file, and the layout of what's written, against examples and a plain model. The
-  model's random tournaments have late entries, withdrawals and each way to write a forfeit. A line
-  that has slipped is refused or keeps its rounds, with the exception in NOTES.md.
-- "Damaged lines", by breaking random lines at every column, joining them to other lines and giving
-  them other codes, and that titles, dates, time controls and teams that look like rounds are kept.
-- That an XXS line with another value for any code is refused, and that the usual values change no
-  answer.
-- Grouping and wording the conflicts and repairs. On random reports, each printed repair is typed in
-  at its line and column, and the report is checked again.
-- Which changes `repair` makes, their order and their wording, against hand-worked cases and a plain
-  model, on random faulty reports with random rulings. Reading `--set`, and that the copy keeps
-  every other byte, in either encoding and with mixed line endings.
-- That no repair is missed, against a search through every field.
-- The scores for `DE`, `BH`, `BH-C1`, `BH-M1`, `SB` and `PS`, against hand-worked cases and the
-  model. They haven't been compared with another program's. Apart from `DE`, a bye for a later round
-  changes nobody else's. `DE` is also tried first, on random ties in which each player has met
-  another but not all have met.
-- The tables that `--round` prints, against the model, after each round of random tournaments that
-  have pairings. Which values of N are taken, and that totals are compared with the whole line.
-- Renumbering team lines, however they're padded or named, reading the command line, and the exit
-  codes.
-- That `--out` is written completely or not at all. That a link to the report is refused, as `--out`
-  or as standard output, and that other files and pipes aren't.
-- The columns and the tiebreak rules were written from memory, and haven't been compared with FIDE's
-  documents.
-- Size: 9,999 players and 99 rounds take under a second. With a conflict in every entry, `check`
-  takes about two seconds and 600 MB, and `repair` about four and 650 MB. Half a million changes
-  take `repair` under four seconds.
+These parts are tried on examples and on random reports, so a mistake could remain in a case that no
+test reaches. A *model* is a slow, plain version of the rules that the tests compare answers with.
+- **Reading and writing.** Reading the file, and the layout of what's written, are compared with
+  examples and a model. The model's random tournaments have late entries, withdrawals and each way
+  to write a forfeit. Tests check that a line whose columns have slipped is refused or keeps its
+  rounds. The exception is a slip of exactly a whole round, which is only noticed by the line's
+  points, written as in `2.0`.
+- **Damaged lines.** Tests break random lines at every column, join them to other lines and give
+  them other codes. They also check that titles, dates, time controls and teams that look like
+  rounds are kept.
+- **Scoring.** Tests check that an XXS line with another value for any code is refused, and that the
+  usual values change no answer.
+- **What `check` prints.** The grouping and wording of conflicts and repairs are tested. On random
+  reports, each printed repair is typed in at its line and column, and the report is checked again.
+  A search through every field tests that no repair is missed.
+- **What `repair` changes.** Its changes, their order and their wording are compared with
+  hand-worked cases and a model, on random faulty reports with random rulings. Tests also cover
+  reading `--set`, and check that the copy keeps every other byte, in either encoding and with mixed
+  line endings.
+- **Six of the tiebreaks.** The scores for `DE`, `BH`, `BH-C1`, `BH-M1`, `SB` and `PS` are compared
+  with hand-worked cases and a model, but haven't been compared with another program's. Tests check
+  that, apart from `DE`, a bye for a later round changes nobody else's scores. `DE` is also tried as
+  the first tiebreak, on random ties in which each player has met another but not all have met.
+- **The tables for `--round`.** They're compared with the model after each round of random
+  tournaments that have pairings. Tests also check which values of N are taken, and that totals are
+  compared with the whole line.
+- **Teams.** Tests renumber team lines, however they're padded or named.
+- **The command line and its files.** Reading the command line and the exit codes are tested, and so
+  are the examples on this page. Tests check that `--out` is written completely or not at all. They
+  check that a link to the report is refused, as `--out` or as standard output, and that other files
+  and pipes aren't.
+- **Size.** A report of 9,999 players and 99 rounds takes under a second. With a conflict in every
+  entry, `check` takes about two seconds and 600 MB, and `repair` about four seconds and 650 MB.
+  Half a million changes take `repair` under four seconds.
+
+The columns and the tiebreak rules were written from memory, and haven't been compared with FIDE's
+documents.

@@ -88,7 +88,7 @@ test "output that can't be saved exits with 3" with scenarios {
   })
 }
 
-test "the README's example reports" with scenarios {
+test "check suggests the example report's repairs, and passes its corrected copy" with scenarios {
   scenarios.run(main, autostart: false, () => {
     found = run_command("check -", input: submitted).stdout
     expect found.contains("Repair: line 8, column 92: change the opponent of #6 to 0002\n")
@@ -97,7 +97,7 @@ test "the README's example reports" with scenarios {
   })
 }
 
-test "the README's faulty report needs one ruling" with scenarios {
+test "the faulty example report needs one ruling" with scenarios {
   scenarios.run(main, autostart: false, () => {
     write_file("in.trf", submitted)
     made = "trfcheck: round 1, #6 Novak, Eva: 0003 w 0 becomes 0002 w 0 (only repair)\n"
@@ -111,5 +111,27 @@ test "the README's faulty report needs one ruling" with scenarios {
     expect run.exit_code == 0 and run.stdout == corrected
     expect run.stderr
       == "trfcheck: round 3, #7 Tan, Mei: 0005 b = becomes 0005 w = (ruling)\n{made}"
+  })
+}
+
+const readme: Str = embed "../README.md"
+
+test "each command in README.md prints what's shown below it" with scenarios {
+  files: List<(Str, [u8])> = [
+    ("examples/submitted.trf", submitted),
+    ("examples/corrected.trf", corrected),
+    ("tmp/main", ""),
+  ]
+  examples = readme.split_text("\n    $ tmp/main ")[1..]
+  expect not examples.is_empty()
+  scenarios.run(main, autostart: false, files: files, () => {
+    for example in examples {
+      lines = example.lines()
+      end = lines[1..].find_where(line => line != "" and not line.starts_with("    "))
+        else panic("text follows each example")
+      shown = lines[1..end].map(line => "{line.trim_prefix("    ")}\n").join("")
+      run = run_command(lines[0])
+      expect run.stderr + run.stdout == shown
+    }
   })
 }
